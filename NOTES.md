@@ -1,0 +1,13 @@
+# Notes
+
+## Open questions
+- SPEC.md says that the user "passes in the readings and the time". That may be just each reading's time, or also the present time, so that a channel whose sensor has stopped doesn't hold its last reading forever. The package takes both.
+
+## Rules that must always hold
+1. After a flush, straight lines between my points pass within the tolerance of every reading that was dropped, up to floating-point rounding.
+2. Every point is a reading that I gave to that channel. Points come once each and in order, and after a flush they include my first reading and my last.
+3. Two points in a row are further apart than the silent interval only if I gave no reading between them.
+4. A reading is refused exactly when it isn't finite or doesn't advance its channel's time, and a refusal changes nothing.
+5. What I do to one channel never affects another.
+6. A reading takes the same work, and a channel the same memory, however long the stream runs.
+7. The stream really is thinned: unless I flush, a segment goes on for as long as each new reading's line fits and the silent interval allows.
