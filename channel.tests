@@ -1,0 +1,78 @@
+// Thins values that were read at times 0, 1, 2 and so on, and returns the times of the points.
+fn kept_times(values: [F64], tolerance: F64) -> List<Int> {
+  var channel = Channel.new(tolerance), times = List<Int>()
+  for time, value in values {
+    if channel.add(time, value) is some(point) { times.push(point.time) }
+  }
+
+  if channel.flush() is some(point) { times.push(point.time) }
+  times
+}
+
+test "only the ends and the corners of straight lines are kept" {
+  expect kept_times([], 0.0) == []
+  expect kept_times([7.0], 0.0) == [0]
+  expect kept_times([7.0, 7.0, 7.0, 7.0], 0.0) == [0, 3]
+  expect kept_times([0.0, 1.0, 2.0, 3.0, 1.0, -1.0], 0.0) == [0, 3, 5]
+}
+
+test "a reading is dropped if it's exactly at the tolerance, and kept if it's beyond" {
+  sign = each(1.0, -1.0)
+  expect kept_times([0.0, sign * 0.5, 0.0], 0.5) == [0, 2]
+  expect kept_times([0.0, sign * 0.500001, 0.0], 0.5) == [0, 1, 2]
+}
+
+// A flat line fits all of these, so the textbook's doors stay open. But the line to the last
+// reading misses the second by 1.5.
+test "a segment doesn't end at a reading whose own line misses one that was skipped" {
+  expect kept_times([0.0, 1.0, -1.0], 1.0) == [0, 1, 2]
+}
+
+test "a reading that was skipped earlier still limits the line" {
+  expect kept_times([0.0, 1.0, 0.0, 0.0, -0.5], 1.0) == [0, 3, 4]
+}
+
+test "a point comes with its own time and value, and a flush gives it only once" {
+  var channel = Channel.new(0.5)
+  expect channel.flush() is none
+  expect channel.add(10, 1.0) == Reading { time: 10, value: 1.0 }
+  expect channel.flush() is none
+  expect channel.add(20, 2.0) is none
+  expect channel.add(30, 9.0) == Reading { time: 20, value: 2.0 }
+  expect channel.flush() == Reading { time: 30, value: 9.0 }
+  expect channel.flush() is none
+  expect channel.add(30, 9.0) fails :not_later(30)
+  expect channel.add(40, 9.0) is none
+}
+
+test "a refused reading changes nothing" {
+  var channel = Channel.new(0.5)
+  count = each(0..4)
+  for time in 0..count { _ = channel.add(time, 1.0) }
+
+  before = channel
+  expect channel.add(9, each(F64.nan(), F64.infinity(), -F64.infinity())) fails :not_finite
+  if count > 0 {
+    expect channel.add(count - each(1, 2), 5.0) fails :not_later(count - 1)
+  }
+
+  expect channel == before
+}
+
+test "a tolerance that's negative or isn't finite is refused" {
+  expect Channel.new(each(-0.1, F64.nan(), F64.infinity())) fails :tolerance
+}
+
+test "slopes that overflow aren't taken to be equal" {
+  huge = each(F64.max_value(), -F64.max_value())
+  expect kept_times([-huge, huge, huge], 1.0) == [0, 1, 2]
+  expect kept_times([huge, huge, huge], 1.0) == [0, 2]
+}
+
+test "timestamps in nanoseconds lose no precision" {
+  start = 1_800_000_000_000_000_000
+  var channel = Channel.new(0.0)
+  _ = channel.add(start, 0.0)
+  for step in 1..=5 { expect channel.add(start + step, F64(step)) is none }
+  expect channel.add(start + 7, 6.0) == Reading { time: start + 5, value: 5.0 }
+}
