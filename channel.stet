@@ -1,13 +1,14 @@
 // Thins one stream of readings.
-import ./door { Door, Reading }
+import ./door { Door, Reading, elapsed }
 
 // Why a channel couldn't be made.
-pub type BadSetting = tolerance
+pub type BadSetting = tolerance | max_silence
 
 BadSetting is Shown {
   fn text(self) -> Text {
     match self {
       :tolerance => "the tolerance has to be finite, and can't be negative"
+      :max_silence => "the maximum silent interval can't be negative"
     }
   }
 }
@@ -27,6 +28,7 @@ BadReading is Shown {
 // One stream of readings. Those that it keeps are called points.
 pub type Channel {
   pub readonly tolerance: F64,
+  pub readonly max_silence: Int,
   // The latest point, where the current segment starts.
   anchor: Reading? = none,
   // The latest reading, unless that's the anchor. The segment can always end here.
@@ -36,9 +38,12 @@ pub type Channel {
 }
 
 // Makes a channel whose dropped readings are within `tolerance` of the lines between its points.
-pub fn Channel.new(tolerance: F64) -> Channel fails BadSetting {
+// Two points in a row are at most `max_silence` apart, unless no reading came between them. That's
+// in the unit of the readings' times.
+pub fn Channel.new(tolerance: F64, max_silence: Int) -> Channel fails BadSetting {
   if not tolerance.is_finite() or tolerance < 0.0 { fail :tolerance }
-  Channel { tolerance }
+  if max_silence < 0 { fail :max_silence }
+  Channel { tolerance, max_silence }
 }
 
 // Takes a reading, and returns a point to keep if there is one. Apart from the very first, that's
@@ -53,7 +58,7 @@ pub fn Channel.add(edit self, time: Int, value: F64) -> Reading? fails BadReadin
     return reading
   }
 
-  if @held is some(held) {
+  if @held is some(held) and not @is_overdue(time) {
     door = @door.narrowed(anchor, held, @tolerance)
     if door.admits(anchor, reading) {
       @door = door
@@ -73,4 +78,9 @@ pub fn Channel.flush(edit self) -> Reading? {
   @anchor = point
   @door = Door.wide_open()
   point
+}
+
+// Whether more than the silent interval has passed since the latest point.
+fn Channel.is_overdue(self, now: Int) -> Bool {
+  @anchor is some(anchor) and elapsed(anchor.time, now) > @max_silence
 }

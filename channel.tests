@@ -1,6 +1,6 @@
 // Thins values that were read at times 0, 1, 2 and so on, and returns the times of the points.
-fn kept_times(values: [F64], tolerance: F64) -> List<Int> {
-  var channel = Channel.new(tolerance), times = List<Int>()
+fn kept_times(values: [F64], tolerance: F64, max_silence: Int = 100) -> List<Int> {
+  var channel = Channel.new(tolerance, max_silence), times = List<Int>()
   for time, value in values {
     if channel.add(time, value) is some(point) { times.push(point.time) }
   }
@@ -33,7 +33,7 @@ test "a reading that was skipped earlier still limits the line" {
 }
 
 test "a point comes with its own time and value, and a flush gives it only once" {
-  var channel = Channel.new(0.5)
+  var channel = Channel.new(0.5, 100)
   expect channel.flush() is none
   expect channel.add(10, 1.0) == Reading { time: 10, value: 1.0 }
   expect channel.flush() is none
@@ -46,7 +46,7 @@ test "a point comes with its own time and value, and a flush gives it only once"
 }
 
 test "a refused reading changes nothing" {
-  var channel = Channel.new(0.5)
+  var channel = Channel.new(0.5, 100)
   count = each(0..4)
   for time in 0..count { _ = channel.add(time, 1.0) }
 
@@ -60,7 +60,7 @@ test "a refused reading changes nothing" {
 }
 
 test "a tolerance that's negative or isn't finite is refused" {
-  expect Channel.new(each(-0.1, F64.nan(), F64.infinity())) fails :tolerance
+  expect Channel.new(each(-0.1, F64.nan(), F64.infinity()), 100) fails :tolerance
 }
 
 test "slopes that overflow aren't taken to be equal" {
@@ -71,8 +71,29 @@ test "slopes that overflow aren't taken to be equal" {
 
 test "timestamps in nanoseconds lose no precision" {
   start = 1_800_000_000_000_000_000
-  var channel = Channel.new(0.0)
+  var channel = Channel.new(0.0, 100)
   _ = channel.add(start, 0.0)
   for step in 1..=5 { expect channel.add(start + step, F64(step)) is none }
   expect channel.add(start + 7, 6.0) == Reading { time: start + 5, value: 5.0 }
 }
+
+test "a flat stream has a point in each silent interval" {
+  flat = List.filled(8, 1.0)
+  expect kept_times(flat, 0.5, max_silence: 3) == [0, 3, 6, 7]
+  expect kept_times(flat, 0.5, max_silence: each(0, 1)) == [0, 1, 2, 3, 4, 5, 6, 7]
+}
+
+test "the readings on both sides of a long gap are kept" {
+  var channel = Channel.new(0.5, 10)
+  points = [0, 1, 2, 50, 51, 52].filter_map(time => channel.add(time, 1.0))
+  expect points.map(point => point.time) == [0, 2, 50]
+}
+
+test "times can be further apart than an Int holds" {
+  var channel = Channel.new(0.5, Int.max_value())
+  times = [Int.min_value(), -2, -1, 0, Int.max_value()]
+  points = times.filter_map(time => channel.add(time, 1.0))
+  expect points.map(point => point.time) == [Int.min_value(), -1, 0]
+}
+
+test "a negative silent interval is refused" { expect Channel.new(0.5, -1) fails :max_silence }
