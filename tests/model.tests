@@ -1,0 +1,79 @@
+// Compares a channel with a slow model, written from the spec. The model remembers every skipped
+// reading, and uses whole numbers so that nothing is rounded.
+import random
+import thinner { Channel, Reading }
+
+data Sample { time: Int, value: Int }
+
+// The segment starts with the latest point, and has every reading since.
+type Model { tolerance: Int, max_silence: Int, segment: List<Sample> = [] }
+
+fn Model.add(edit self, sample: Sample) -> Reading? {
+  if @segment.is_empty() {
+    @segment = [sample]
+    return as_reading(sample)
+  }
+
+  point = if @can_end_at(sample) { none } else { @flush() }
+  @segment.push(sample)
+  point
+}
+
+fn Model.can_end_at(self, end: Sample) -> Bool {
+  start = @segment[0]
+  span = end.time - start.time
+  span <= @max_silence and @segment.all(skipped => {
+    line = start.value * (end.time - skipped.time) + end.value * (skipped.time - start.time)
+    (line - skipped.value * span).abs() <= @tolerance * span
+  })
+}
+
+fn Model.flush(edit self) -> Reading? {
+  [_, .., last] = @segment else return none
+  @segment = [last]
+  as_reading(last)
+}
+
+fn as_reading(sample: Sample) -> Reading { Reading { time: sample.time, value: F64(sample.value) } }
+
+type Small = Int where -3 <= it <= 3
+type Tolerance = Int where 0 <= it <= 4
+type Silence = Int where 0 <= it <= 20
+
+// A reading is given by how far its time and its value are from the latest one's.
+type Step = reading(Small, Small) | not_a_number | flush
+
+fn compare(tolerance: Int, max_silence: Int, steps: [Step]) {
+  var channel = Channel.new(F64(tolerance), max_silence), model = Model { tolerance, max_silence }
+  for step in steps {
+    latest = model.segment.last() else Sample { time: 0, value: 0 }
+    match step {
+      :reading(wait, change) => {
+        sample = Sample { time: latest.time + wait, value: latest.value + change }
+        if wait <= 0 and not model.segment.is_empty() {
+          expect channel.add(sample.time, F64(sample.value)) fails :not_later(latest.time)
+        } else {
+          expect channel.add(sample.time, F64(sample.value)) == model.add(sample)
+        }
+      }
+      :not_a_number => expect channel.add(latest.time + 2, F64.nan()) fails :not_finite
+      :flush => expect channel.flush() == model.flush()
+    }
+  }
+
+  expect channel.flush() == model.flush()
+}
+
+test "a channel agrees with the model" (tolerance: Tolerance, silence: Silence, steps: List<Step>) {
+  compare(tolerance, silence, steps)
+}
+
+// Generated steps are mostly refusals and flushes, which keep the segments short.
+test "a channel agrees with the model on long segments" (seed: u64) {
+  var rng = random.new(seed), steps = List<Step>()
+  for _ in 0..300 {
+    steps.push(:reading(Small(rng.between(1, 3)), Small(rng.between(-2, 2))))
+  }
+
+  compare(rng.below(20), rng.below(400), steps)
+}
