@@ -3,10 +3,65 @@
 
 pub module
 
-import ./channel
+import ./channel as single
 import ./door
 
 pub type Reading = door.Reading
-pub type Channel = channel.Channel
-pub type BadSetting = channel.BadSetting
-pub type BadReading = channel.BadReading
+pub type Channel = single.Channel
+pub type BadSetting = single.BadSetting
+pub type BadReading = single.BadReading
+
+// Why a channel's name was refused.
+pub type BadName = not_open | already_open
+
+BadName is Shown {
+  fn text(self) -> Text {
+    match self {
+      :not_open => "no open channel has that name"
+      :already_open => "a channel with that name is already open"
+    }
+  }
+}
+
+// Any number of named channels, each with its own settings and its own time.
+pub type Thinner { channels: Map<Text, Channel> }
+
+pub fn Thinner.new() -> Thinner { Thinner { channels: Map() } }
+
+// Starts a channel, with the settings that `Channel.new` describes. They last until it's closed.
+pub fn Thinner.open(edit self, name: Str, tolerance: F64, max_silence: Int)
+    fails BadName | BadSetting {
+  // Replacing a channel would lose the reading that it holds.
+  if @channels.has(name) { fail BadName.already_open }
+  @channels[name] = Channel.new(tolerance, max_silence)
+}
+
+// Takes a reading, and returns a point to keep if there is one. Apart from the very first, that's
+// the channel's reading before this one, so store the point's own time and value.
+pub fn Thinner.add(edit self, name: Str, time: Int, value: F64) -> Reading?
+    fails BadName | BadReading {
+  edit channel = @channels.get(name) else fail BadName.not_open
+  channel.add(time, value)
+}
+
+// Returns a channel's latest reading as a point, unless it's one already. The channel stays open.
+pub fn Thinner.flush(edit self, name: Str) -> Reading? fails BadName {
+  edit channel = @channels.get(name) else fail :not_open
+  channel.flush()
+}
+
+// Flushes every channel, and returns each point with its channel's name.
+pub fn Thinner.flush_all(edit self) -> List<(Text, Reading)> {
+  var points = List<(Text, Reading)>()
+  for name, edit channel in @channels {
+    if channel.flush() is some(point) { points.push((name, point)) }
+  }
+
+  points
+}
+
+// Flushes a channel and forgets it, which frees its name.
+pub fn Thinner.close(edit self, name: Str) -> Reading? fails BadName {
+  var channel = @channels.swap_remove(name) else fail :not_open
+  channel.flush()
+}

@@ -1,0 +1,71 @@
+test "each channel has its own settings and its own time" {
+  var sensors = Thinner.new()
+  sensors.open("air", tolerance: 0.1, max_silence: 60)
+  sensors.open("soil", tolerance: 5.0, max_silence: 60)
+  for name in ["air", "soil"] {
+    expect sensors.add(name, 0, 20.0) == Reading { time: 0, value: 20.0 }
+    expect sensors.add(name, 1, 21.0) is none
+  }
+
+  expect sensors.add("air", 2, 20.0) == Reading { time: 1, value: 21.0 }
+  expect sensors.add("soil", 2, 20.0) is none
+  expect sensors.flush("air") == Reading { time: 2, value: 20.0 }
+  expect sensors.flush_all() == [("soil", Reading { time: 2, value: 20.0 })]
+  expect sensors.flush_all().is_empty()
+}
+
+test "a name has to be open to be used, and free to be opened" {
+  var sensors = Thinner.new()
+  expect sensors.open("air", -1.0, 60) fails BadSetting.tolerance
+  expect sensors.add("air", 0, 1.0) fails BadName.not_open
+  expect sensors.flush("air") fails :not_open
+  expect sensors.close("air") fails :not_open
+
+  sensors.open("air", 0.1, 60)
+  _ = sensors.add("air", 5, 1.0)
+  _ = sensors.add("air", 6, 2.0)
+  expect sensors.open("air", 0.2, 60) fails BadName.already_open
+  expect sensors.close("air") == Reading { time: 6, value: 2.0 }
+
+  sensors.open("air", 0.2, 60)
+  expect sensors.add("air", 0, 3.0) == Reading { time: 0, value: 3.0 }
+}
+
+test "each refusal says what was wrong" {
+  expect "{BadName.not_open}" == "no open channel has that name"
+  expect "{BadName.already_open}" == "a channel with that name is already open"
+  expect "{BadSetting.tolerance}" == "the tolerance has to be finite, and can't be negative"
+  expect "{BadSetting.max_silence}" == "the maximum silent interval can't be negative"
+  expect "{BadReading.not_finite}" == "the reading isn't a finite number"
+  expect "{BadReading.not_later(7)}" == "the reading isn't later than its channel's latest, at 7"
+}
+
+type Axis = x | y | z
+type Level = Int where 0 <= it <= 3
+type Step = add(Axis, Level) | flush(Axis) | reopen(Axis) | flush_all
+
+fn tolerance_of(axis: Axis) -> F64 { F64(Int(axis)) }
+
+test "channels that share a thinner act as they would alone" (steps: List<Step>) {
+  var together = Thinner.new()
+  var alone = Axis.all.map(axis => Channel.new(tolerance_of(axis), 8))
+  for axis in Axis.all { together.open(axis.name, tolerance_of(axis), 8) }
+
+  for time, step in steps {
+    match step {
+      :add(axis, level) => {
+        expect together.add(axis.name, time, F64(level)) == alone[Int(axis)].add(time, F64(level))
+      }
+      :flush(axis) => expect together.flush(axis.name) == alone[Int(axis)].flush()
+      :reopen(axis) => {
+        expect together.close(axis.name) == alone[Int(axis)].flush()
+        together.open(axis.name, tolerance_of(axis), 8)
+        alone[Int(axis)] = Channel.new(tolerance_of(axis), 8)
+      }
+      :flush_all => {
+        expected = Axis.all.filter_map(axis => (Text(axis.name), try alone[Int(axis)].flush()))
+        expect together.flush_all().sorted_by(((name, _)) => name[..]) == expected
+      }
+    }
+  }
+}
