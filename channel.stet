@@ -80,6 +80,12 @@ pub fn Channel.flush(edit self) -> Reading? {
   point
 }
 
+// Flushes only if the silent interval has run out, so that a stream that has stopped doesn't hold
+// its last reading forever. Any reading from `now` on would have made that one a point anyway.
+pub fn Channel.flush_overdue(edit self, now: Int) -> Reading? {
+  if @is_overdue(now) { @flush() } else { none }
+}
+
 // Whether more than the silent interval has passed since the latest point.
 fn Channel.is_overdue(self, now: Int) -> Bool {
   @anchor is some(anchor) and elapsed(anchor.time, now) > @max_silence

@@ -97,3 +97,16 @@ test "times can be further apart than an Int holds" {
 }
 
 test "a negative silent interval is refused" { expect Channel.new(0.5, -1) fails :max_silence }
+
+type Small = Int where 0 <= it <= 6
+
+test "flushing what's overdue never changes the points" (silence: Small, steps: [(Small, Small)]) {
+  var watched = Channel.new(1.0, silence), left_alone = Channel.new(1.0, silence), time = 0
+  for (wait, level) in steps {
+    time += 1 + wait
+    early = watched.flush_overdue(time)
+    on_time = watched.add(time, F64(level))
+    expect early is none or on_time is none
+    expect (early else on_time) == left_alone.add(time, F64(level))
+  }
+}

@@ -60,6 +60,17 @@ pub fn Thinner.flush_all(edit self) -> List<(Text, Reading)> {
   points
 }
 
+// Flushes each channel whose latest point is more than its silent interval before `now`. Call this
+// from time to time if a sensor can go quiet, so that its last reading isn't held forever.
+pub fn Thinner.flush_overdue(edit self, now: Int) -> List<(Text, Reading)> {
+  var points = List<(Text, Reading)>()
+  for name, edit channel in @channels {
+    if channel.flush_overdue(now) is some(point) { points.push((name, point)) }
+  }
+
+  points
+}
+
 // Flushes a channel and forgets it, which frees its name.
 pub fn Thinner.close(edit self, name: Str) -> Reading? fails BadName {
   var channel = @channels.swap_remove(name) else fail :not_open

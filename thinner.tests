@@ -31,6 +31,25 @@ test "a name has to be open to be used, and free to be opened" {
   expect sensors.add("air", 0, 3.0) == Reading { time: 0, value: 3.0 }
 }
 
+test "a channel that has gone quiet gives up its last reading when its own interval runs out" {
+  var sensors = Thinner.new()
+  sensors.open("air", 0.1, max_silence: 10)
+  sensors.open("soil", 0.1, max_silence: 20)
+  sensors.open("unused", 0.1, max_silence: 0)
+  for name in ["air", "soil"] {
+    for time in [0, 3] { _ = sensors.add(name, time, 1.0) }
+  }
+
+  last = Reading { time: 3, value: 1.0 }
+  expect sensors.flush_overdue(each(Int.min_value(), 10)).is_empty()
+  expect sensors.flush_overdue(11) == [("air", last)]
+  expect sensors.flush_overdue(20).is_empty()
+  expect sensors.flush_overdue(Int.max_value()) == [("soil", last)]
+
+  // Only readings advance a channel's time, so one that was delayed is still accepted.
+  expect sensors.add("air", 4, 1.0) is none
+}
+
 test "each refusal says what was wrong" {
   expect "{BadName.not_open}" == "no open channel has that name"
   expect "{BadName.already_open}" == "a channel with that name is already open"
