@@ -4,7 +4,7 @@
 pub module
 
 import ./channel as single
-import ./door
+import ./door { elapsed }
 
 pub type Reading = door.Reading
 pub type Channel = single.Channel
@@ -75,4 +75,22 @@ pub fn Thinner.flush_overdue(edit self, now: Int) -> List<(Text, Reading)> {
 pub fn Thinner.close(edit self, name: Str) -> Reading? fails BadName {
   var channel = @channels.swap_remove(name) else fail :not_open
   channel.flush()
+}
+
+// Returns the value at `time` on the straight lines through one channel's points, which have to be
+// in order of time. It's none before the first point and after the last.
+pub fn interpolate(points: [Reading], time: Int) -> F64? {
+  next = points.partition_point(point => point.time < time)
+  end = try points.get(next)
+  if end.time == time { return end.value }
+  start = try points.get(next - 1)
+
+  share = F64(elapsed(start.time, time)) / F64(elapsed(start.time, end.time))
+  rise = end.value - start.value
+
+  // Only huge values of opposite signs have a rise that overflows, and parts of those add safely.
+  if not rise.is_finite() { return start.value * (1.0 - share) + end.value * share }
+
+  // Rounding could carry the sum just past the end, which matters if that's the largest float.
+  (start.value + rise * share).clamp(min(start.value, end.value), max(start.value, end.value))
 }

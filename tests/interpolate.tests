@@ -1,0 +1,29 @@
+import thinner { Reading, interpolate }
+
+fn line(start: F64, end: F64) -> List<Reading> {
+  [Reading { time: 0, value: start }, Reading { time: 4, value: end }]
+}
+
+test "values come from the line between the points on either side" {
+  points = line(1.0, 3.0) + [Reading { time: 14, value: -7.0 }]
+  expect [0, 1, 4, 5, 14].filter_map(time => interpolate(points, time))
+    == [1.0, 1.5, 3.0, 2.0, -7.0]
+}
+
+test "there's no value outside the points" {
+  expect interpolate([], 0) is none
+  expect interpolate(line(1.0, 3.0), each(Int.min_value(), -1, 5, Int.max_value())) is none
+}
+
+test "a flat line is reproduced exactly" (value: F64) {
+  if value.is_finite() { expect interpolate(line(value, value), each(0..=4)) == value }
+}
+
+test "the largest values and times don't overflow" {
+  huge = F64.max_value()
+  expect interpolate(line(-huge, huge), 2) == 0.0
+
+  start = Reading { time: Int.min_value(), value: (3.0).ldexp(970) }
+  end = Reading { time: Int.max_value(), value: huge }
+  expect interpolate([start, end], Int.max_value() - 1) == huge
+}
