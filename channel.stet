@@ -35,12 +35,35 @@ pub type Channel {
   held: Reading? = none,
   // This stands for all the readings between those two.
   door: Door = Door.wide_open(),
+  // All that has gone in and come out. These are only for the claims, and take no memory.
+  pub readonly readings: ProofOnly<List<Reading>> = proof_only([]),
+  pub readonly points: ProofOnly<List<Reading>> = proof_only([]),
 }
+  // Points are real readings. They come once each and in order, and start with the first reading.
+  claim every point in @points {
+    any reading in @readings { identical(point, reading) }
+  }
+  claim is_in_order(@points) and is_in_order(@readings)
+  claim identical(@points.first(), @readings.first())
+
+  // Points are further apart than the silent interval only if no reading came between them.
+  claim every i in 1..@points.size { @is_sound(@points[i - 1], @points[i]) }
+
+  // How the fields stand for that history.
+  claim identical(@anchor, @points.last()) and identical(@held else @anchor, @readings.last())
+  claim if @held is some(held) {
+    @anchor is some(anchor) and anchor.time < held.time and @is_sound(anchor, held)
+  }
 
 // Makes a channel whose dropped readings are within `tolerance` of the lines between its points.
 // Two points in a row are at most `max_silence` apart, unless no reading came between them. That's
 // in the unit of the readings' times.
 pub fn Channel.new(tolerance: F64, max_silence: Int) -> Channel fails BadSetting {
+  claim succeeds == (tolerance.is_finite() and tolerance >= 0.0 and max_silence >= 0)
+  claim if succeeds {
+    result.has_settings(tolerance, max_silence) and result.readings.size == 0
+  }
+
   if not tolerance.is_finite() or tolerance < 0.0 { fail :tolerance }
   if max_silence < 0 { fail :max_silence }
   Channel { tolerance, max_silence }
@@ -49,12 +72,18 @@ pub fn Channel.new(tolerance: F64, max_silence: Int) -> Channel fails BadSetting
 // Takes a reading, and returns a point to keep if there is one. Apart from the very first, that's
 // the reading before this one, so store the point's own time and value.
 pub fn Channel.add(edit self, time: Int, value: F64) -> Reading? fails BadReading {
+  claim succeeds == (old self).accepts(time, value)
+  claim if fails { identical(self, old self) }
+  claim if succeeds { @follows(old self, Reading { time, value }, result) }
+
   if not value.is_finite() { fail :not_finite }
   if (@held else @anchor) is some(latest) and time <= latest.time { fail :not_later(latest.time) }
 
   reading = Reading { time, value }
   anchor = @anchor else {
     @anchor = reading
+    @readings = proof_only(@readings + [reading])
+    @points = proof_only(@points + [reading])
     return reading
   }
 
@@ -63,19 +92,24 @@ pub fn Channel.add(edit self, time: Int, value: F64) -> Reading? fails BadReadin
     if door.admits(anchor, reading) {
       @door = door
       @held = reading
+      @readings = proof_only(@readings + [reading])
       return none
     }
   }
 
   point = @flush()
   @held = reading
+  @readings = proof_only(@readings + [reading])
   point
 }
 
 // Returns the latest reading as a point, unless it's one already. The channel carries on from it.
 pub fn Channel.flush(edit self) -> Reading? {
+  claim @follows(old self, none, result) and @is_flushed()
+
   point = try @held.take()
   @anchor = point
+  @points = proof_only(@points + [point])
   @door = Door.wide_open()
   point
 }
@@ -83,6 +117,13 @@ pub fn Channel.flush(edit self) -> Reading? {
 // Flushes only if the silent interval has run out, so that a stream that has stopped doesn't hold
 // its last reading forever. Any reading from `now` on would have made that one a point anyway.
 pub fn Channel.flush_overdue(edit self, now: Int) -> Reading? {
+  claim @follows(old self, none, result)
+  claim if (old @points).last() is some(point) and now - point.time > @max_silence {
+    @is_flushed()
+  } else {
+    result is none
+  }
+
   if @is_overdue(now) { @flush() } else { none }
 }
 
@@ -90,3 +131,39 @@ pub fn Channel.flush_overdue(edit self, now: Int) -> Reading? {
 fn Channel.is_overdue(self, now: Int) -> Bool {
   @anchor is some(anchor) and elapsed(anchor.time, now) > @max_silence
 }
+
+// The claims above are written in terms of these definitions, which are never compiled.
+
+spec fn is_in_order(readings: [Reading]) -> Bool {
+  every later in 0..readings.size {
+    every earlier in 0..later { readings[earlier].time < readings[later].time }
+  }
+}
+
+// Whether the readings between `start` and `end` may be dropped.
+spec fn Channel.is_sound(self, start: Reading, end: Reading) -> Bool {
+  every reading in @readings {
+    if start.time < reading.time < end.time { end.time - start.time <= @max_silence }
+  }
+}
+
+pub spec fn Channel.has_settings(self, tolerance: F64, max_silence: Int) -> Bool {
+  identical(@tolerance, tolerance) and @max_silence == max_silence
+}
+
+pub spec fn Channel.accepts(self, time: Int, value: F64) -> Bool {
+  value.is_finite() and every reading in @readings { reading.time < time }
+}
+
+// Whether this is the channel `before`, after a call that was given `reading` and returned `point`.
+pub spec fn Channel.follows(self, before: Channel, reading: Reading?, point: Reading?) -> Bool {
+  @has_settings(before.tolerance, before.max_silence)
+    and identical(@readings, appended(before.readings, reading))
+    and identical(@points, appended(before.points, point))
+}
+
+spec fn appended(history: [Reading], latest: Reading?) -> [Reading] {
+  if latest is some(reading) { history + [reading] } else { history }
+}
+
+pub spec fn Channel.is_flushed(self) -> Bool { identical(@points.last(), @readings.last()) }

@@ -45,6 +45,11 @@ test "a point comes with its own time and value, and a flush gives it only once"
   expect channel.add(40, 9.0) is none
 }
 
+// A Channel has no `==`, because of the history that it has for its claims.
+fn fields(channel: Channel) -> (F64, Int, Reading?, Reading?, Door) {
+  (channel.tolerance, channel.max_silence, channel.anchor, channel.held, channel.door)
+}
+
 test "a refused reading changes nothing" {
   var channel = Channel.new(0.5, 100)
   count = each(0..4)
@@ -56,7 +61,7 @@ test "a refused reading changes nothing" {
     expect channel.add(count - each(1, 2), 5.0) fails :not_later(count - 1)
   }
 
-  expect channel == before
+  expect fields(channel) == fields(before)
 }
 
 test "a tolerance that's negative or isn't finite is refused" {
