@@ -1,5 +1,5 @@
 // Thins one stream of readings.
-import ./door { Door, Reading, elapsed }
+import ./door { Door, Reading, admitted_line_fits, line_fits }
 
 // Why a channel couldn't be made.
 pub type BadSetting = tolerance | max_silence
@@ -46,13 +46,19 @@ pub type Channel {
   claim is_in_order(@points) and is_in_order(@readings)
   claim identical(@points.first(), @readings.first())
 
-  // Points are further apart than the silent interval only if no reading came between them.
+  // Each dropped reading is within the tolerance of the line between the points on either side of
+  // it, and those are within the silent interval of each other.
   claim every i in 1..@points.size { @is_sound(@points[i - 1], @points[i]) }
 
   // How the fields stand for that history.
   claim identical(@anchor, @points.last()) and identical(@held else @anchor, @readings.last())
   claim if @held is some(held) {
-    @anchor is some(anchor) and anchor.time < held.time and @is_sound(anchor, held)
+    @anchor is some(anchor)
+      and anchor.time < held.time
+      and @is_sound(anchor, held)
+      and every reading in @readings {
+        if anchor.time < reading.time < held.time { @door.allows_for(anchor, reading, @tolerance) }
+      }
   }
 
 // Makes a channel whose dropped readings are within `tolerance` of the lines between its points.
@@ -90,6 +96,12 @@ pub fn Channel.add(edit self, time: Int, value: F64) -> Reading? fails BadReadin
   if @held is some(held) and not @is_overdue(time) {
     door = @door.narrowed(anchor, held, @tolerance)
     if door.admits(anchor, reading) {
+      prove every skipped in @readings {
+        if anchor.time < skipped.time { line_fits(anchor, reading, skipped, @tolerance) }
+      } by {
+        admitted_line_fits(door, anchor, reading, skipped, @tolerance)
+      }
+
       @door = door
       @held = reading
       @readings = proof_only(@readings + [reading])
@@ -129,7 +141,7 @@ pub fn Channel.flush_overdue(edit self, now: Int) -> Reading? {
 
 // Whether more than the silent interval has passed since the latest point.
 fn Channel.is_overdue(self, now: Int) -> Bool {
-  @anchor is some(anchor) and elapsed(anchor.time, now) > @max_silence
+  @anchor is some(anchor) and i128(now) - i128(anchor.time) > @max_silence
 }
 
 // The claims above are written in terms of these definitions, which are never compiled.
@@ -143,7 +155,9 @@ spec fn is_in_order(readings: [Reading]) -> Bool {
 // Whether the readings between `start` and `end` may be dropped.
 spec fn Channel.is_sound(self, start: Reading, end: Reading) -> Bool {
   every reading in @readings {
-    if start.time < reading.time < end.time { end.time - start.time <= @max_silence }
+    if start.time < reading.time < end.time {
+      end.time - start.time <= @max_silence and line_fits(start, end, reading, @tolerance)
+    }
   }
 }
 

@@ -1,5 +1,7 @@
 // The geometry of the swinging door: which lines from a point pass near the readings after it.
 
+part proofs/door
+
 // One measurement. Its time is in any unit that you like, such as milliseconds or frames.
 pub data Reading { time: Int, value: F64 }
 
@@ -12,23 +14,55 @@ pub fn Door.wide_open() -> Door { Door { lowest: -F64.max_value(), highest: F64.
 
 // Returns the door that's left if `skipped` has to be within `tolerance` of the line too.
 pub fn Door.narrowed(self, start: Reading, skipped: Reading, tolerance: F64) -> Door {
+  proved require is_span(start.time, skipped.time)
+
+  // Times are subtracted as integers, since floats can't tell large timestamps apart.
+  run = F64(skipped.time - start.time)
+  rise = skipped.value - start.value
   Door {
-    lowest: max(@lowest, slope(start, skipped, -tolerance)),
-    highest: min(@highest, slope(start, skipped, tolerance)),
+    lowest: max(@lowest, (rise - tolerance) / run),
+    highest: min(@highest, (rise + tolerance) / run),
   }
 }
 
 // Whether the line from `start` to `end` fits all that was skipped. The textbook method only asks
 // whether some line does, and that's how it overshoots the tolerance.
 pub fn Door.admits(self, start: Reading, end: Reading) -> Bool {
-  @lowest <= slope(start, end, 0.0) <= @highest
+  proved require is_span(start.time, end.time)
+
+  @lowest <= (end.value - start.value) / F64(end.time - start.time) <= @highest
 }
 
-// The slope of the line from `start` that passes `offset` above `end`.
-fn slope(start: Reading, end: Reading, offset: F64) -> F64 {
-  (end.value - start.value + offset) / F64(elapsed(start.time, end.time))
+// Claims are written in terms of these definitions, which are never compiled.
+
+// Whether `to` is after `from`, by no more than an Int holds.
+pub spec fn is_span(from: Int, to: Int) -> Bool { 0 < to - from <= Int.max_value() }
+
+// The value at `time` on the straight line through two readings.
+pub spec fn line_at(start: Reading, end: Reading, time: Int) -> F64 {
+  require is_span(start.time, end.time), is_span(start.time, time)
+
+  start.value + (end.value - start.value) / F64(end.time - start.time) * F64(time - start.time)
 }
 
-// Times are subtracted as integers, since floats can't tell large timestamps apart. Two of them can
-// be further apart than an Int holds.
-pub fn elapsed(from: Int, to: Int) -> i128 { i128(to) - i128(from) }
+// The prover follows rounding only for floats that are far from overflowing. Tests cover the rest.
+spec fn is_in_proved_range(start: Reading, dropped: Reading, tolerance: F64) -> Bool {
+  start.value.abs() <= 1e30 and dropped.value.abs() <= 1e30 and 0.0 <= tolerance <= 1e30
+}
+
+// Whether the line from `start` to `end` is within the tolerance of `dropped`, up to rounding.
+pub spec fn line_fits(start: Reading, end: Reading, dropped: Reading, tolerance: F64) -> Bool {
+  if not is_span(start.time, end.time) or not is_span(start.time, dropped.time) { return false }
+  if not is_in_proved_range(start, dropped, tolerance) { return true }
+  rounding = 1e-14 * (start.value.abs() + dropped.value.abs() + tolerance) + 1e-29
+  (line_at(start, end, dropped.time) - dropped.value).abs() <= tolerance + rounding
+}
+
+// Whether the door is at least as narrow as `skipped` needs it to be.
+pub spec fn Door.allows_for(self, start: Reading, skipped: Reading, tolerance: F64) -> Bool {
+  if not is_span(start.time, skipped.time) { return false }
+  if not is_in_proved_range(start, skipped, tolerance) { return true }
+  run = F64(skipped.time - start.time)
+  rise = skipped.value - start.value
+  (rise - tolerance) / run <= @lowest and @highest <= (rise + tolerance) / run
+}

@@ -4,7 +4,7 @@
 pub module
 
 import ./channel as single
-import ./door { elapsed }
+import ./door
 
 pub type Reading = door.Reading
 pub type Channel = single.Channel
@@ -85,7 +85,7 @@ pub fn interpolate(points: [Reading], time: Int) -> F64? {
   if end.time == time { return end.value }
   start = try points.get(next - 1)
 
-  share = F64(elapsed(start.time, time)) / F64(elapsed(start.time, end.time))
+  share = F64(i128(time) - i128(start.time)) / F64(i128(end.time) - i128(start.time))
   rise = end.value - start.value
 
   // Only huge values of opposite signs have a rise that overflows, and parts of those add safely.
