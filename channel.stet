@@ -39,6 +39,8 @@ pub type Channel {
   pub readonly readings: ProofOnly<List<Reading>> = proof_only([]),
   pub readonly points: ProofOnly<List<Reading>> = proof_only([]),
 }
+  claim @tolerance >= 0.0
+
   // Points are real readings. They come once each and in order, and start with the first reading.
   claim every point in @points {
     any reading in @readings { identical(point, reading) }
@@ -146,7 +148,7 @@ fn Channel.is_overdue(self, now: Int) -> Bool {
 
 // The claims above are written in terms of these definitions, which are never compiled.
 
-spec fn is_in_order(readings: [Reading]) -> Bool {
+pub spec fn is_in_order(readings: [Reading]) -> Bool {
   every later in 0..readings.size {
     every earlier in 0..later { readings[earlier].time < readings[later].time }
   }

@@ -3,8 +3,8 @@
 
 pub module
 
-import ./channel as single
-import ./door
+import ./channel as single { is_in_order }
+import ./door { is_span, line_at }
 
 pub type Reading = door.Reading
 pub type Channel = single.Channel
@@ -80,17 +80,46 @@ pub fn Thinner.close(edit self, name: Str) -> Reading? fails BadName {
 // Returns the value at `time` on the straight lines through one channel's points, which have to be
 // in order of time. It's none before the first point and after the last.
 pub fn interpolate(points: [Reading], time: Int) -> F64? {
+  claim if is_in_order(points) {
+    every point in points {
+      if point.time == time { identical(result, some(point.value)) }
+    }
+  }
+
+  claim if is_in_order(points) {
+    every i in 1..points.size {
+      if points[i - 1].time < time < points[i].time {
+        result is some(value) and is_on_line(value, points[i - 1], points[i], time)
+      }
+    }
+  }
+
   next = points.partition_point(point => point.time < time)
   end = try points.get(next)
   if end.time == time { return end.value }
   start = try points.get(next - 1)
+  value_between(start, end, time)
+}
 
+fn value_between(start: Reading, end: Reading, time: Int) -> F64 {
+  require start.time < time < end.time
+
+  claim is_on_line(result, start, end, time)
+
+  if end.time.checked_sub(start.time) is some(span) {
+    value = start.value + (end.value - start.value) / F64(span) * F64(time - start.time)
+    if value.is_finite() { return value }
+  }
+
+  // The times or the values are so far apart that the usual formula overflows. Rounding could still
+  // carry this one just past an end, which matters if that's the largest float.
   share = F64(i128(time) - i128(start.time)) / F64(i128(end.time) - i128(start.time))
-  rise = end.value - start.value
+  blend = start.value * (1.0 - share) + end.value * share
+  min(max(blend, min(start.value, end.value)), max(start.value, end.value))
+}
 
-  // Only huge values of opposite signs have a rise that overflows, and parts of those add safely.
-  if not rise.is_finite() { return start.value * (1.0 - share) + end.value * share }
-
-  // Rounding could carry the sum just past the end, which matters if that's the largest float.
-  (start.value + rise * share).clamp(min(start.value, end.value), max(start.value, end.value))
+// Whether `value` is the one that the claims about tolerance speak of, unless that overflows.
+spec fn is_on_line(value: F64, start: Reading, end: Reading, time: Int) -> Bool {
+  if not is_span(start.time, end.time) or not is_span(start.time, time) { return true }
+  if line_at(start, end, time).is_finite() { value == line_at(start, end, time) }
 }
