@@ -26,11 +26,22 @@ BadName is Shown {
 // Any number of named channels, each with its own settings and its own time.
 pub type Thinner { channels: Map<Text, Channel> }
 
-pub fn Thinner.new() -> Thinner { Thinner { channels: Map() } }
+pub fn Thinner.new() -> Thinner {
+  claim result.channels.is_empty()
+
+  Thinner { channels: Map() }
+}
 
 // Starts a channel, with the settings that `Channel.new` describes. They last until it's closed.
 pub fn Thinner.open(edit self, name: Str, tolerance: F64, max_silence: Int)
     fails BadName | BadSetting {
+  claim if fails { identical(self, old self) } else { not (old @channels).has(name) }
+  claim if succeeds {
+    identical(@channels.get(name), some(Channel.new(tolerance, max_silence)))
+  }
+
+  claim @only_changed(name, old self)
+
   // Replacing a channel would lose the reading that it holds.
   if @channels.has(name) { fail BadName.already_open }
   @channels[name] = Channel.new(tolerance, max_silence)
@@ -40,18 +51,35 @@ pub fn Thinner.open(edit self, name: Str, tolerance: F64, max_silence: Int)
 // the channel's reading before this one, so store the point's own time and value.
 pub fn Thinner.add(edit self, name: Str, time: Int, value: F64) -> Reading?
     fails BadName | BadReading {
+  claim succeeds == ((old @channels).get(name) is some(before) and before.accepts(time, value))
+  claim if fails { identical(self, old self) }
+  claim if succeeds {
+    @channels[name].follows(old @channels[name], Reading { time, value }, result)
+  }
+
+  claim @only_changed(name, old self)
+
   edit channel = @channels.get(name) else fail BadName.not_open
   channel.add(time, value)
 }
 
 // Returns a channel's latest reading as a point, unless it's one already. The channel stays open.
 pub fn Thinner.flush(edit self, name: Str) -> Reading? fails BadName {
+  claim succeeds == (old @channels).has(name)
+  claim if succeeds {
+    @channels[name].follows(old @channels[name], none, result) and @channels[name].is_flushed()
+  }
+
+  claim @only_changed(name, old self)
+
   edit channel = @channels.get(name) else fail :not_open
   channel.flush()
 }
 
 // Flushes every channel, and returns each point with its channel's name.
 pub fn Thinner.flush_all(edit self) -> List<(Text, Reading)> {
+  claim every _, channel in @channels { channel.is_flushed() }
+
   var points = List<(Text, Reading)>()
   for name, edit channel in @channels {
     if channel.flush() is some(point) { points.push((name, point)) }
@@ -73,8 +101,18 @@ pub fn Thinner.flush_overdue(edit self, now: Int) -> List<(Text, Reading)> {
 
 // Flushes a channel and forgets it, which frees its name.
 pub fn Thinner.close(edit self, name: Str) -> Reading? fails BadName {
+  claim succeeds == (old @channels).has(name)
+  claim not @channels.has(name) and @only_changed(name, old self)
+
   var channel = @channels.swap_remove(name) else fail :not_open
   channel.flush()
+}
+
+// Whether every channel but the one called `name` is just as it was in `before`.
+spec fn Thinner.only_changed(self, name: Str, before: Thinner) -> Bool {
+  every other: Text {
+    other == name or identical(@channels.get(other), before.channels.get(other))
+  }
 }
 
 // Returns the value at `time` on the straight lines through one channel's points, which have to be
