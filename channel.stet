@@ -1,4 +1,5 @@
 // Thins one stream of readings.
+import cost
 import ./door { Door, Reading, admitted_line_fits, line_fits }
 
 // Why a channel couldn't be made.
@@ -83,6 +84,8 @@ pub fn Channel.add(edit self, time: Int, value: F64) -> Reading? fails BadReadin
   claim succeeds == (old self).accepts(time, value)
   claim if fails { identical(self, old self) }
   claim if succeeds { @follows(old self, Reading { time, value }, result) }
+  claim never allocates
+  claim cost.steps() <= 10
 
   if not value.is_finite() { fail :not_finite }
   if (@held else @anchor) is some(latest) and time <= latest.time { fail :not_later(latest.time) }

@@ -3,6 +3,8 @@
 
 pub module
 
+must not panic
+
 import ./channel as single { is_in_order }
 import ./door { is_span, line_at }
 
@@ -58,6 +60,7 @@ pub fn Thinner.add(edit self, name: Str, time: Int, value: F64) -> Reading?
   }
 
   claim @only_changed(name, old self)
+  claim never allocates
 
   edit channel = @channels.get(name) else fail BadName.not_open
   channel.add(time, value)
