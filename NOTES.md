@@ -11,3 +11,12 @@
 5. What I do to one channel never affects another.
 6. A reading takes the same work, and a channel the same memory, however long the stream runs.
 7. The stream really is thinned: unless I flush, a segment goes on for as long as each new reading's line fits and the silent interval allows.
+
+## Other rules
+- Only readings advance a channel's time. A delayed reading is accepted even if `flush_overdue` was given a later time.
+- A reading that's exactly at the tolerance may be dropped, and two points may be exactly the silent interval apart. A silent interval of 0 keeps every reading.
+- A reading that's both not finite and too early is refused as not finite.
+- If the slope of a line overflows a float, the reading before its end is kept.
+- A name that's closed and opened again starts afresh, with no memory of its earlier times.
+- `flush_all` and `flush_overdue` list channels in no promised order.
+- `interpolate` gives none before the first point and after the last.
