@@ -37,9 +37,4 @@ proof fn rounding_grows(first: F64, second: F64, largest: F64, tolerance: F64) {
   spec limit = 1e-14 * (largest + largest + tolerance)
 
   claim tolerance + (exact + 1e-29) <= tolerance + (limit + 1e-29) <= 2e30
-
-  prove first + second <= largest + largest
-  prove first + second + tolerance <= largest + largest + tolerance
-  prove exact <= limit
-  prove exact + 1e-29 <= limit + 1e-29
 }

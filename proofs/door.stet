@@ -22,7 +22,6 @@ pub proof fn admitted_line_fits(
   actual = (end.value - start.value) / F64(end.time - start.time)
   span_as_float(skipped.time - start.time)
   edges_fit(start.value, skipped.value, tolerance, run)
-  prove low <= actual <= high
   misses_in_order(start.value, skipped.value, low, actual, high, run)
 }
 
@@ -50,7 +49,4 @@ proof fn misses_in_order(from: F64, target: F64, low: F64, actual: F64, high: F6
   require -4e30 <= low <= actual <= high <= 4e30
 
   claim from + low * run - target <= from + actual * run - target <= from + high * run - target
-
-  prove low * run <= actual * run <= high * run
-  prove from + low * run <= from + actual * run <= from + high * run
 }
