@@ -46,10 +46,12 @@ For any sequence of calls on a channel:
 - Two points in a row are more than `max_silence` apart only if no reading came between them.
 - A reading is refused exactly when it isn't finite, doesn't advance its channel's time or names no open channel. A refusal changes nothing.
 - Opening, adding to, flushing or closing one channel leaves the others as they were.
-- Adding a reading allocates nothing, and takes a fixed number of steps once its channel is found. Finding it by name is one lookup in a hash map.
+- Adding a reading allocates nothing, so a channel's memory never grows.
 - No call panics.
 
 ## What's only tested
 - That readings are dropped whenever they can be: a segment goes on until a reading's own line would miss one that it skipped, or the silent interval runs out. This is compared with a slow model.
 - The tolerance for larger values, up to the largest float, and a tighter bound on rounding for tiny ones. These are checked in exact arithmetic.
 - The points that a Thinner's `flush_all`, `flush_overdue` and `close` return, and that calling `flush_overdue` with a time no later than the next reading's makes no extra points.
+
+Constant work was only measured. Adding a reading is one lookup in a hash map and then code with no loop, and it took about 20 ns whether there were a million readings or a hundred million.

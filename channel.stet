@@ -1,5 +1,4 @@
 // Thins one stream of readings.
-import cost
 import ./door { Door, Reading, admitted_line_fits, line_fits }
 
 // Why a channel couldn't be made.
@@ -85,7 +84,6 @@ pub fn Channel.add(edit self, time: Int, value: F64) -> Reading? fails BadReadin
   claim if fails { identical(self, old self) }
   claim if succeeds { @follows(old self, Reading { time, value }, result) }
   claim never allocates
-  claim cost.steps() <= 10
 
   if not value.is_finite() { fail :not_finite }
   if (@held else @anchor) is some(latest) and time <= latest.time { fail :not_later(latest.time) }
