@@ -67,7 +67,7 @@ pub type Channel {
 // Two points in a row are at most `max_silence` apart, unless no reading came between them. That's
 // in the unit of the readings' times.
 pub fn Channel.new(tolerance: F64, max_silence: Int) -> Channel fails BadSetting {
-  claim succeeds == (tolerance.is_finite() and tolerance >= 0.0 and max_silence >= 0)
+  claim succeeds == are_valid_settings(tolerance, max_silence)
   claim if succeeds {
     result.has_settings(tolerance, max_silence) and result.readings.size == 0
   }
@@ -148,6 +148,10 @@ fn Channel.is_overdue(self, now: Int) -> Bool {
 }
 
 // The claims above are written in terms of these definitions, which are never compiled.
+
+pub spec fn are_valid_settings(tolerance: F64, max_silence: Int) -> Bool {
+  tolerance.is_finite() and tolerance >= 0.0 and max_silence >= 0
+}
 
 pub spec fn is_in_order(readings: [Reading]) -> Bool {
   every later in 0..readings.size {

@@ -5,7 +5,7 @@ pub module
 
 must not panic
 
-import ./channel as single { is_in_order }
+import ./channel as single { are_valid_settings, is_in_order }
 import ./door { is_span, line_at }
 
 pub type Reading = door.Reading
@@ -37,7 +37,15 @@ pub fn Thinner.new() -> Thinner {
 // Starts a channel, with the settings that `Channel.new` describes. They last until it's closed.
 pub fn Thinner.open(edit self, name: Str, tolerance: F64, max_silence: Int)
     fails BadName | BadSetting {
-  claim if fails { identical(self, old self) } else { not (old @channels).has(name) }
+  claim if (old @channels).has(name) {
+    fails BadName.already_open
+  } else if are_valid_settings(tolerance, max_silence) {
+    succeeds
+  } else {
+    fails BadSetting(_)
+  }
+
+  claim if fails { identical(self, old self) }
   claim if succeeds {
     identical(@channels.get(name), some(Channel.new(tolerance, max_silence)))
   }
@@ -69,6 +77,7 @@ pub fn Thinner.add(edit self, name: Str, time: Int, value: F64) -> Reading?
 // Returns a channel's latest reading as a point, unless it's one already. The channel stays open.
 pub fn Thinner.flush(edit self, name: Str) -> Reading? fails BadName {
   claim succeeds == (old @channels).has(name)
+  claim if fails { identical(self, old self) }
   claim if succeeds {
     @channels[name].follows(old @channels[name], none, result) and @channels[name].is_flushed()
   }

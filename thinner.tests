@@ -31,6 +31,20 @@ test "a name has to be open to be used, and free to be opened" {
   expect sensors.add("air", 0, 3.0) == Reading { time: 0, value: 3.0 }
 }
 
+test "thousands of channels can be open at once, under any names" {
+  names = List.filled_by(5000, i => "sensor {i}") + ["", " ", "Sensor 1", "é", "x".repeat(10_000)]
+  var sensors = Thinner.new()
+  for name in names { sensors.open(name, 0.5, 60) }
+  for i, name in names {
+    expect sensors.add(name, 0, F64(i)) == Reading { time: 0, value: F64(i) }
+    expect sensors.add(name, 1, F64(i)) is none
+  }
+
+  for i, name in names {
+    expect sensors.close(name) == Reading { time: 1, value: F64(i) }
+  }
+}
+
 test "a channel that has gone quiet gives up its last reading when its own interval runs out" {
   var sensors = Thinner.new()
   sensors.open("air", 0.1, max_silence: 10)
