@@ -120,7 +120,7 @@ pub fn Channel.add(edit self, time: Int, value: F64) -> Reading? fails BadReadin
 
 // Returns the latest reading as a point, unless it's one already. The channel carries on from it.
 pub fn Channel.flush(edit self) -> Reading? {
-  claim @follows(old self, none, result) and @is_flushed()
+  claim @is_flush_of(old self, result)
 
   point = try @held.take()
   @anchor = point
@@ -132,12 +132,7 @@ pub fn Channel.flush(edit self) -> Reading? {
 // Flushes only if the silent interval has run out, so that a stream that has stopped doesn't hold
 // its last reading forever. Any reading from `now` on would have made that one a point anyway.
 pub fn Channel.flush_overdue(edit self, now: Int) -> Reading? {
-  claim @follows(old self, none, result)
-  claim if (old @points).last() is some(point) and now - point.time > @max_silence {
-    @is_flushed()
-  } else {
-    result is none
-  }
+  claim @is_overdue_flush_of(old self, now, result)
 
   if @is_overdue(now) { @flush() } else { none }
 }
@@ -188,3 +183,22 @@ spec fn appended(history: [Reading], latest: Reading?) -> [Reading] {
 }
 
 pub spec fn Channel.is_flushed(self) -> Bool { identical(@points.last(), @readings.last()) }
+
+// The latest reading, unless it's a point already.
+pub spec fn Channel.held_back(self) -> Reading? {
+  if @is_flushed() { none } else { @readings.last() }
+}
+
+// Whether this is the channel `before`, after a flush that returned `point`.
+pub spec fn Channel.is_flush_of(self, before: Channel, point: Reading?) -> Bool {
+  identical(point, before.held_back()) and @follows(before, none, point) and @is_flushed()
+}
+
+// The same, if its silent interval had run out at `now`. Otherwise nothing may have happened.
+pub spec fn Channel.is_overdue_flush_of(self, before: Channel, now: Int, point: Reading?) -> Bool {
+  if before.points.last() is some(latest) and now - latest.time > before.max_silence {
+    @is_flush_of(before, point)
+  } else {
+    point is none and identical(self, before)
+  }
+}

@@ -78,10 +78,7 @@ pub fn Thinner.add(edit self, name: Str, time: Int, value: F64) -> Reading?
 pub fn Thinner.flush(edit self, name: Str) -> Reading? fails BadName {
   claim succeeds == (old @channels).has(name)
   claim if fails { identical(self, old self) }
-  claim if succeeds {
-    @channels[name].follows(old @channels[name], none, result) and @channels[name].is_flushed()
-  }
-
+  claim if succeeds { @channels[name].is_flush_of(old @channels[name], result) }
   claim @only_changed(name, old self)
 
   edit channel = @channels.get(name) else fail :not_open
@@ -90,10 +87,20 @@ pub fn Thinner.flush(edit self, name: Str) -> Reading? fails BadName {
 
 // Flushes every channel, and returns each point with its channel's name.
 pub fn Thinner.flush_all(edit self) -> List<(Text, Reading)> {
-  claim every _, channel in @channels { channel.is_flushed() }
+  claim @has_same_names(old self) and (old self).could_return(result)
+  claim every name, channel in @channels {
+    channel.is_flush_of(old @channels[name], point_named(result, name))
+  }
 
   var points = List<(Text, Reading)>()
   for name, edit channel in @channels {
+    invariant every (listed, _) in points { not _rest.has(listed) }
+    invariant every done, after in @channels {
+      if not _rest.has(done) {
+        after.is_flush_of(old @channels[done], point_named(points, done))
+      }
+    }
+
     if channel.flush() is some(point) { points.push((name, point)) }
   }
 
@@ -103,8 +110,20 @@ pub fn Thinner.flush_all(edit self) -> List<(Text, Reading)> {
 // Flushes each channel whose latest point is more than its silent interval before `now`. Call this
 // from time to time if a sensor can go quiet, so that its last reading isn't held forever.
 pub fn Thinner.flush_overdue(edit self, now: Int) -> List<(Text, Reading)> {
+  claim @has_same_names(old self) and (old self).could_return(result)
+  claim every name, channel in @channels {
+    channel.is_overdue_flush_of(old @channels[name], now, point_named(result, name))
+  }
+
   var points = List<(Text, Reading)>()
   for name, edit channel in @channels {
+    invariant every (listed, _) in points { not _rest.has(listed) }
+    invariant every done, after in @channels {
+      if not _rest.has(done) {
+        after.is_overdue_flush_of(old @channels[done], now, point_named(points, done))
+      }
+    }
+
     if channel.flush_overdue(now) is some(point) { points.push((name, point)) }
   }
 
@@ -114,6 +133,8 @@ pub fn Thinner.flush_overdue(edit self, now: Int) -> List<(Text, Reading)> {
 // Flushes a channel and forgets it, which frees its name.
 pub fn Thinner.close(edit self, name: Str) -> Reading? fails BadName {
   claim succeeds == (old @channels).has(name)
+  claim if fails { identical(self, old self) }
+  claim if succeeds { identical(result, (old @channels[name]).held_back()) }
   claim not @channels.has(name) and @only_changed(name, old self)
 
   var channel = @channels.swap_remove(name) else fail :not_open
@@ -125,6 +146,23 @@ spec fn Thinner.only_changed(self, name: Str, before: Thinner) -> Bool {
   every other: Text {
     other == name or identical(@channels.get(other), before.channels.get(other))
   }
+}
+
+spec fn Thinner.has_same_names(self, before: Thinner) -> Bool {
+  every name: Text { @channels.has(name) == before.channels.has(name) }
+}
+
+// Whether each of the points names an open channel, and no two name the same one.
+spec fn Thinner.could_return(self, points: [(Text, Reading)]) -> Bool {
+  every later in 0..points.size {
+    @channels.has(points[later].0)
+      and every earlier in 0..later { points[earlier].0 != points[later].0 }
+  }
+}
+
+// The point that's listed for the channel called `name`, if any is.
+pub spec fn point_named(points: [(Text, Reading)], name: Str) -> Reading? {
+  points[try points.find_where(pair => pair.0 == name)].1
 }
 
 // Returns the value at `time` on the straight lines through one channel's points, which have to be

@@ -64,6 +64,27 @@ test "a channel that has gone quiet gives up its last reading when its own inter
   expect sensors.add("air", 4, 1.0) is none
 }
 
+fn by_name(points: [(Text, Reading)]) -> List<(Text, Reading)> {
+  points.sorted_by(((name, _)) => name[..])
+}
+
+test "channels that are overdue at once each give up their own reading" {
+  var sensors = Thinner.new()
+  for i, (name, silence) in [("air", 10), ("light", 99), ("soil", 5), ("vent", 10), ("wind", 11)] {
+    sensors.open(name, 0.1, silence)
+    for time in [0, 1 + i] { _ = sensors.add(name, time, F64(i)) }
+  }
+
+  expect by_name(sensors.flush_overdue(11)) == [
+    ("air", Reading { time: 1, value: 0.0 }),
+    ("soil", Reading { time: 3, value: 2.0 }),
+    ("vent", Reading { time: 4, value: 3.0 }),
+  ]
+
+  expect by_name(sensors.flush_all())
+    == [("light", Reading { time: 2, value: 1.0 }), ("wind", Reading { time: 5, value: 4.0 })]
+}
+
 test "each refusal says what was wrong" {
   expect "{BadName.not_open}" == "no open channel has that name"
   expect "{BadName.already_open}" == "a channel with that name is already open"
@@ -75,7 +96,7 @@ test "each refusal says what was wrong" {
 
 type Axis = x | y | z
 type Level = Int where 0 <= it <= 3
-type Step = add(Axis, Level) | flush(Axis) | reopen(Axis) | flush_all
+type Step = add(Axis, Level) | flush(Axis) | reopen(Axis) | flush_all | flush_overdue(Level)
 
 fn tolerance_of(axis: Axis) -> F64 { F64(Int(axis)) }
 
@@ -97,7 +118,15 @@ test "channels that share a thinner act as they would alone" (steps: List<Step>)
       }
       :flush_all => {
         expected = Axis.all.filter_map(axis => (Text(axis.name), try alone[Int(axis)].flush()))
-        expect together.flush_all().sorted_by(((name, _)) => name[..]) == expected
+        expect by_name(together.flush_all()) == expected
+      }
+      :flush_overdue(wait) => {
+        now = time + 3 * wait
+        expected = Axis.all.filter_map(axis => {
+          (Text(axis.name), try alone[Int(axis)].flush_overdue(now))
+        })
+
+        expect by_name(together.flush_overdue(now)) == expected
       }
     }
   }
