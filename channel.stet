@@ -178,7 +178,7 @@ pub spec fn Channel.follows(self, before: Channel, reading: Reading?, point: Rea
     and identical(@points, appended(before.points, point))
 }
 
-spec fn appended(history: [Reading], latest: Reading?) -> [Reading] {
+pub spec fn appended(history: [Reading], latest: Reading?) -> [Reading] {
   if latest is some(reading) { history + [reading] } else { history }
 }
 
@@ -189,6 +189,11 @@ pub spec fn Channel.held_back(self) -> Reading? {
   if @is_flushed() { none } else { @readings.last() }
 }
 
+// Whether more than the silent interval has passed since the latest point in the history.
+pub spec fn Channel.is_overdue_at(self, now: Int) -> Bool {
+  @points.last() is some(latest) and now - latest.time > @max_silence
+}
+
 // Whether this is the channel `before`, after a flush that returned `point`.
 pub spec fn Channel.is_flush_of(self, before: Channel, point: Reading?) -> Bool {
   identical(point, before.held_back()) and @follows(before, none, point) and @is_flushed()
@@ -196,7 +201,7 @@ pub spec fn Channel.is_flush_of(self, before: Channel, point: Reading?) -> Bool 
 
 // The same, if its silent interval had run out at `now`. Otherwise nothing may have happened.
 pub spec fn Channel.is_overdue_flush_of(self, before: Channel, now: Int, point: Reading?) -> Bool {
-  if before.points.last() is some(latest) and now - latest.time > before.max_silence {
+  if before.is_overdue_at(now) {
     @is_flush_of(before, point)
   } else {
     point is none and identical(self, before)

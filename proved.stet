@@ -1,20 +1,74 @@
 // The package's main promise, from a channel's input to what `interpolate` gives back. This file is
 // only here for its proofs.
+import ./channel as single { appended }
 import ./door { line_at, line_fits }
-import ./thinner { Channel, Reading, interpolate }
+import ./thinner { Channel, Reading, Thinner, interpolate, point_named }
 
-// After a flush, the points reproduce each reading that the channel ever accepted. `at` picks the
-// reading, and `largest` is a limit on the size of the channel's values.
+// The ways for a user to get a channel's last point.
+pub type Ending = flush | flush_all | flush_overdue(Int) | close
+
+// Take a user who has stored the points that a channel has returned so far. However they end it,
+// they then have points that reproduce each reading that it ever accepted.
+pub fn ending_reproduces_readings(
+  edit sensors: Thinner,
+  name: Str,
+  ending: Ending,
+  edit stored: List<Reading>,
+  largest: F64,
+) {
+  proved require sensors.is_open(name) and identical(stored, sensors.channel(name).points)
+  proved require is_within(sensors.channel(name), largest)
+  proved require if ending is :flush_overdue(now) { sensors.channel(name).is_overdue_at(now) }
+
+  spec channel = (old sensors).channel(name)
+
+  claim succeeds and every reading in channel.readings {
+    is_close(interpolate(stored, reading.time), reading.value, channel.tolerance, largest)
+  }
+
+  last = match ending {
+    :flush => sensors.flush(name)
+    :flush_all => find_point(sensors.flush_all(), name)
+    :flush_overdue(now) => find_point(sensors.flush_overdue(now), name)
+    :close => sensors.close(name)
+  }
+
+  if last is some(point) { stored.push(point) }
+  prove every at, reading in channel.readings {
+    is_close(interpolate(stored, reading.time), reading.value, channel.tolerance, largest)
+  } by {
+    points_reproduce_readings(channel, stored, at, largest)
+  }
+}
+
+fn find_point(points: [(Text, Reading)], name: Str) -> Reading? {
+  claim identical(result, point_named(points, name))
+
+  points[try points.find_where(pair => pair.0 == name)].1
+}
+
+// Whether `largest` is a limit on the size of the channel's values, in the range that's proved.
+spec fn is_within(channel: Channel, largest: F64) -> Bool {
+  largest <= 1e30
+    and channel.tolerance <= 1e30
+    and every reading in channel.readings { reading.value.abs() <= largest }
+}
+
+// Whether a value was found, and is within the tolerance of the one that was read, up to rounding.
+spec fn is_close(found: F64?, actual: F64, tolerance: F64, largest: F64) -> Bool {
+  rounding = 1e-14 * (largest + largest + tolerance) + 1e-29
+  found is some(value) and (value - actual).abs() <= tolerance + rounding
+}
+
+// A channel's points, with any reading that it holds back, reproduce each reading that it ever
+// accepted. `at` picks the reading.
 pub proof fn points_reproduce_readings(channel: Channel, points: [Reading], at: Int, largest: F64) {
-  require channel.is_flushed(), identical(points, channel.points), 0 <= at < channel.readings.size
-  require every reading in channel.readings { reading.value.abs() <= largest }
-  require largest <= 1e30, channel.tolerance <= 1e30
+  require identical(points, appended(channel.points, channel.held_back()))
+  require 0 <= at < channel.readings.size, is_within(channel, largest)
 
   spec reading = channel.readings[at]
-  spec rounding = 1e-14 * (largest + largest + channel.tolerance) + 1e-29
 
-  claim interpolate(points, reading.time) is some(value)
-    and (value - reading.value).abs() <= channel.tolerance + rounding
+  claim is_close(interpolate(points, reading.time), reading.value, channel.tolerance, largest)
 
   next = points.find_where(point => point.time >= reading.time) else return
   if points[next].time == reading.time {

@@ -141,6 +141,15 @@ pub fn Thinner.close(edit self, name: Str) -> Reading? fails BadName {
   channel.flush()
 }
 
+// These two let a claim in another module speak of a channel by its name.
+pub spec fn Thinner.is_open(self, name: Str) -> Bool { @channels.has(name) }
+
+pub spec fn Thinner.channel(self, name: Str) -> Channel {
+  require @is_open(name)
+
+  @channels[name]
+}
+
 // Whether every channel but the one called `name` is just as it was in `before`.
 spec fn Thinner.only_changed(self, name: Str, before: Thinner) -> Bool {
   every other: Text {
