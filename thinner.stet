@@ -178,6 +178,11 @@ pub spec fn point_named(points: [(Text, Reading)], name: Str) -> Reading? {
 // in order of time. It's none before the first point and after the last.
 pub fn interpolate(points: [Reading], time: Int) -> F64? {
   claim if is_in_order(points) {
+    (result is not none)
+      == (points.size > 0 and points[0].time <= time <= points[points.size - 1].time)
+  }
+
+  claim if is_in_order(points) {
     every point in points {
       if point.time == time { identical(result, some(point.value)) }
     }

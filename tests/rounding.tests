@@ -1,7 +1,7 @@
-// Checks the tolerance in exact arithmetic, for floats of every size.
+// Checks the tolerance and `interpolate` in exact arithmetic, for floats of every size.
 import big { Integer }
 import random
-import thinner { Channel, Reading }
+import thinner { Channel, Reading, interpolate }
 
 // A finite float, as a whole multiple of 2^-1127. Even the smallest is one.
 fn exact(x: F64) -> Integer {
@@ -10,17 +10,38 @@ fn exact(x: F64) -> Integer {
   Integer.from_int(digits).shl(exponent + 1074)
 }
 
-// Rounding may add 2^-50 of the sizes of the start, the reading and the tolerance, and 1e-300 for a
-// slope that underflows. Both sides are multiplied by the segment's span, to avoid dividing.
-fn is_reproduced(start: Reading, end: Reading, dropped: Reading, tolerance: F64) -> Bool {
-  sizes = exact(start.value.abs()).add(exact(dropped.value.abs())).add(exact(tolerance))
-  allowed = exact(tolerance).add(sizes.shr(50)).add(exact(1e-300))
-  span = end.time - start.time
-  line = exact(start.value)
-    .mul_int(end.time - dropped.time)
-    .add(exact(end.value).mul_int(dropped.time - start.time))
+fn elapsed(from: Int, to: Int) -> Integer { Integer.from_int(to).sub_int(from) }
 
-  line.sub(exact(dropped.value).mul_int(span)).abs().compare(allowed.mul_int(span)) <= 0
+// The value at `time` on the line through two readings, multiplied by their span to avoid dividing.
+fn scaled_line(start: Reading, end: Reading, time: Int) -> Integer {
+  exact(start.value)
+    .mul(elapsed(time, end.time))
+    .add(exact(end.value).mul(elapsed(start.time, time)))
+}
+
+// Whether the line through two readings passes within `allowed` of a third.
+fn is_near_line(start: Reading, end: Reading, reading: Reading, allowed: Integer) -> Bool {
+  span = elapsed(start.time, end.time)
+  miss = scaled_line(start, end, reading.time).sub(exact(reading.value).mul(span)).abs()
+  miss.compare(allowed.mul(span)) <= 0
+}
+
+// Rounding may add 2^-50 of the sizes of the start, the reading and the tolerance, and 1e-300 for a
+// slope that underflows.
+fn rounding(start: Reading, reading: Reading, tolerance: F64) -> Integer {
+  sizes = exact(start.value.abs()).add(exact(reading.value.abs())).add(exact(tolerance))
+  sizes.shr(50).add(exact(1e-300))
+}
+
+// Checks the line between two points, and what `interpolate` gives back from it, which rounds
+// again.
+fn check_reproduced(start: Reading, end: Reading, dropped: Reading, tolerance: F64) {
+  slack = rounding(start, dropped, tolerance)
+  expect is_near_line(start, end, dropped, exact(tolerance).add(slack))
+
+  value = interpolate([start, end], dropped.time) else panic("the time is between the points")
+  miss = exact(value).sub(exact(dropped.value)).abs()
+  expect miss.compare(exact(tolerance).add(slack.mul_int(2))) <= 0
 }
 
 // Thins the readings and checks each one that's dropped. Returns how many were.
@@ -31,8 +52,11 @@ fn check_dropped(readings: [Reading], tolerance: F64) -> Int {
 
   for reading in readings {
     next = points.find_where(point => point.time >= reading.time) else panic("the last is kept")
-    expect points[next] == reading
-      or is_reproduced(points[next - 1], points[next], reading, tolerance)
+    if points[next] == reading {
+      expect interpolate(points, reading.time) == reading.value
+    } else {
+      check_reproduced(points[next - 1], points[next], reading, tolerance)
+    }
   }
 
   readings.size - points.size
@@ -67,4 +91,52 @@ test "every four readings at the edges of the floats are reproduced" {
   }
 
   expect dropped > 0
+}
+
+fn check_interpolated(start: Reading, end: Reading, time: Int) {
+  value = interpolate([start, end], time) else panic("the time is between the points")
+  found = Reading { time, value }
+  expect value.is_finite() and is_near_line(start, end, found, rounding(start, found, 0.0))
+}
+
+// Checks the times beside each end, and one in each hundredth of the segment.
+fn check_segment(start: Reading, end: Reading) {
+  span = i128(end.time) - i128(start.time)
+  for percent in 0..=100 {
+    check_interpolated(start, end, Int(start.time + span * percent / 100))
+  }
+
+  check_interpolated(start, end, start.time + 1)
+  check_interpolated(start, end, end.time - 1)
+}
+
+test "interpolate stays on the line where the values or the times are too far apart to subtract" {
+  huge = F64.max_value()
+  (first, last) = each((-huge, huge), (huge, -huge), (huge / 3.0, -huge), (0.0, huge), (7.0, -2.0))
+  (from, to) = each(
+    (0, 3),
+    (-500, 500),
+    (0, Int.max_value()),
+    (-1, Int.max_value()),
+    (Int.min_value(), Int.max_value()),
+  )
+
+  check_segment(Reading { time: from, value: first }, Reading { time: to, value: last })
+}
+
+// Half of these are so large that two of them can overflow.
+fn any_value(edit rng: random.Rng) -> F64 {
+  size = if rng.chance(0.5) { F64.max_value() } else { (1.0).ldexp(rng.between(-1074, 1023)) }
+  size * (2.0 * rng.float() - 1.0)
+}
+
+test "interpolate stays on the line between any two points" (seed: u64) {
+  var rng = random.new(seed)
+  for _ in 0..20 {
+    shift = if rng.chance(0.5) { 0 } else { rng.below(63) }
+    times = List.filled_by(3, _ => Int.wrap(rng.next()) >> shift).sorted()
+    if times[0] == times[2] { continue }
+    start = Reading { time: times[0], value: any_value(edit rng) }
+    check_interpolated(start, Reading { time: times[2], value: any_value(edit rng) }, times[1])
+  }
 }
