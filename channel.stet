@@ -1,5 +1,5 @@
 // Thins one stream of readings.
-import ./door { Door, Reading, admitted_line_fits, line_fits }
+import ./door { Door, Reading, admitted_line_fits, is_span, line_fits, slope_between, slope_fits }
 
 // Why a channel couldn't be made.
 pub type BadSetting = tolerance | max_silence
@@ -63,6 +63,14 @@ pub type Channel {
       }
   }
 
+  // The door is never narrower than the skipped readings need it to be.
+  claim if @held is none { identical(@door, Door.wide_open()) }
+  claim if @anchor is some(anchor) and @held is some(held) {
+    every slope: F64 {
+      if @fits_until(anchor, slope, held.time) { @door.is_open_to(slope) }
+    }
+  }
+
 // Makes a channel whose dropped readings are within `tolerance` of the lines between its points.
 // Two points in a row are at most `max_silence` apart, unless no reading came between them. That's
 // in the unit of the readings' times.
@@ -83,6 +91,10 @@ pub fn Channel.add(edit self, time: Int, value: F64) -> Reading? fails BadReadin
   claim succeeds == (old self).accepts(time, value)
   claim if fails { identical(self, old self) }
   claim if succeeds { @follows(old self, Reading { time, value }, result) }
+  claim if succeeds and result is some(point) {
+    (old self).has_to_keep(point, Reading { time, value })
+  }
+
   claim never allocates
 
   if not value.is_finite() { fail :not_finite }
@@ -169,6 +181,28 @@ pub spec fn Channel.has_settings(self, tolerance: F64, max_silence: Int) -> Bool
 
 pub spec fn Channel.accepts(self, time: Int, value: F64) -> Bool {
   value.is_finite() and every reading in @readings { reading.time < time }
+}
+
+// Whether a line from `start` fits every reading after it that's earlier than `time`.
+spec fn Channel.fits_until(self, start: Reading, slope: F64, time: Int) -> Bool {
+  slope.is_finite() and every reading in @readings {
+    if start.time < reading.time < time { slope_fits(start, slope, reading, @tolerance) }
+  }
+}
+
+// Whether the current segment could go on to `next`.
+pub spec fn Channel.can_reach(self, next: Reading) -> Bool {
+  @points.last() is some(start)
+    and is_span(start.time, next.time)
+    and next.time - start.time <= @max_silence
+    and @fits_until(start, slope_between(start, next), next.time)
+}
+
+// Whether `point` can't be dropped once `next` has come. Either it's the very first reading, or
+// it's the last one that its segment can reach.
+pub spec fn Channel.has_to_keep(self, point: Reading, next: Reading) -> Bool {
+  if @readings.size == 0 { return identical(point, next) }
+  identical(some(point), @held_back()) and not @can_reach(next)
 }
 
 // Whether this is the channel `before`, after a call that was given `reading` and returned `point`.

@@ -66,3 +66,22 @@ pub spec fn Door.allows_for(self, start: Reading, skipped: Reading, tolerance: F
   rise = skipped.value - start.value
   (rise - tolerance) / run <= @lowest and @highest <= (rise + tolerance) / run
 }
+
+// The slope of the line through two readings. It isn't finite if their values are too far apart.
+pub spec fn slope_between(start: Reading, end: Reading) -> F64 {
+  require is_span(start.time, end.time)
+
+  (end.value - start.value) / F64(end.time - start.time)
+}
+
+// Whether a line from `start` lies between those through the top and the bottom of the tolerance
+// around `skipped`. Unlike `line_fits`, this has no slack, so it says something of a tolerance
+// of 0.
+pub spec fn slope_fits(start: Reading, slope: F64, skipped: Reading, tolerance: F64) -> Bool {
+  if not is_span(start.time, skipped.time) { return false }
+  run = F64(skipped.time - start.time)
+  rise = skipped.value - start.value
+  (rise - tolerance) / run <= slope <= (rise + tolerance) / run
+}
+
+pub spec fn Door.is_open_to(self, slope: F64) -> Bool { @lowest <= slope <= @highest }

@@ -67,6 +67,10 @@ pub fn Thinner.add(edit self, name: Str, time: Int, value: F64) -> Reading?
     @channels[name].follows(old @channels[name], Reading { time, value }, result)
   }
 
+  claim if succeeds and result is some(point) {
+    (old @channels[name]).has_to_keep(point, Reading { time, value })
+  }
+
   claim @only_changed(name, old self)
   claim never allocates
 
