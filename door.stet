@@ -58,6 +58,19 @@ pub spec fn line_fits(start: Reading, end: Reading, dropped: Reading, tolerance:
   (line_at(start, end, dropped.time) - dropped.value).abs() <= tolerance + rounding
 }
 
+// Whether that line is inside the tolerance of `skipped` by more than rounding could account for.
+pub spec fn line_clearly_fits(
+  start: Reading,
+  end: Reading,
+  skipped: Reading,
+  tolerance: F64,
+) -> Bool {
+  if not is_span(start.time, end.time) or not is_span(start.time, skipped.time) { return false }
+  if not is_in_proved_range(start, skipped, tolerance) { return false }
+  rounding = 1e-14 * (start.value.abs() + skipped.value.abs() + tolerance) + 1e-29
+  (line_at(start, end, skipped.time) - skipped.value).abs() < tolerance - rounding
+}
+
 // Whether the door is at least as narrow as `skipped` needs it to be.
 pub spec fn Door.allows_for(self, start: Reading, skipped: Reading, tolerance: F64) -> Bool {
   if not is_span(start.time, skipped.time) { return false }

@@ -1,7 +1,10 @@
-// The package's main promise, from a channel's input to what `interpolate` gives back. This file is
+// The package's main promises: its points reproduce the readings, and none is wasted. This file is
 // only here for its proofs.
 import ./channel as single { appended }
-import ./door { line_at, line_fits }
+import ./door {
+  clear_line_is_admitted, line_at, line_clearly_fits, line_fits, slope_between, slope_fits,
+  slope_is_in_range,
+}
 import ./thinner { Channel, Reading, Thinner, interpolate, point_named }
 
 // The ways for a user to get a channel's last point.
@@ -91,4 +94,33 @@ proof fn rounding_grows(first: F64, second: F64, largest: F64, tolerance: F64) {
   spec limit = 1e-14 * (largest + largest + tolerance)
 
   claim tolerance + (exact + 1e-29) <= tolerance + (limit + 1e-29) <= 2e30
+}
+
+// A reading costs the user no point if the silent interval allows, and the line to it from the
+// latest point is clearly within the tolerance of every reading in between.
+pub fn close_reading_makes_no_point(
+  edit channel: Channel,
+  start: Reading,
+  next: Reading,
+) -> Reading? {
+  proved require identical(channel.points.last(), some(start))
+  proved require channel.accepts(next.time, next.value),
+    next.time - start.time <= channel.max_silence
+  proved require start.value.abs() <= 1e30, next.value.abs() <= 1e30
+  proved require every skipped in channel.readings {
+    if skipped.time > start.time { line_clearly_fits(start, next, skipped, channel.tolerance) }
+  }
+
+  claim succeeds and result is none
+
+  proof slope_is_in_range(start, next)
+  prove every skipped in channel.readings {
+    if skipped.time > start.time {
+      slope_fits(start, slope_between(start, next), skipped, channel.tolerance)
+    }
+  } by {
+    clear_line_is_admitted(start, next, skipped, channel.tolerance)
+  }
+
+  channel.add(next.time, next.value)
 }
