@@ -16,7 +16,7 @@
 - Only readings advance a channel's time. A delayed reading is accepted even if `flush_overdue` was given a later time.
 - A reading that's exactly at the tolerance may be dropped, and two points may be exactly the silent interval apart. A silent interval of 0 keeps every reading.
 - A reading that's both not finite and too early is refused as not finite.
-- If the slope of a line overflows a float, the reading before its end is kept.
+- A segment can't go past a reading whose value differs from its start's by more than the largest float, and can end there only if it has skipped nothing. That's the one exception to rule 7, apart from rounding.
 - A name that's closed and opened again starts afresh, with no memory of its earlier times.
 - `flush_all` and `flush_overdue` list channels in no promised order.
 - `interpolate` gives none before the first point and after the last.

@@ -74,6 +74,11 @@ test "slopes that overflow aren't taken to be equal" {
   expect kept_times([huge, huge, huge], 1.0) == [0, 2]
 }
 
+test "a reading isn't skipped if it's too far from its segment's start to subtract" {
+  huge = F64.max_value()
+  expect kept_times([-huge, huge / 2.0, 0.0], huge) == [0, 1, 2]
+}
+
 test "timestamps in nanoseconds lose no precision" {
   start = 1_800_000_000_000_000_000
   var channel = Channel.new(0.0, 100)
@@ -86,6 +91,21 @@ test "a flat stream has a point in each silent interval" {
   flat = List.filled(8, 1.0)
   expect kept_times(flat, 0.5, max_silence: 3) == [0, 3, 6, 7]
   expect kept_times(flat, 0.5, max_silence: each(0, 1)) == [0, 1, 2, 3, 4, 5, 6, 7]
+}
+
+test "a segment goes on for a million readings, at any size" {
+  scale = each(1e-290, 0.001, 1e290)
+  var wobbly_ramp = List.filled_by(1_000_000, i => scale * (F64(i) + 0.4 * F64(i % 2)))
+  expect kept_times(wobbly_ramp, scale, Int.max_value()) == [0, 999_999]
+
+  // The spike is kept, with the readings on either side of it, and nothing else is.
+  wobbly_ramp[700_000] += 10.0 * scale
+  expect kept_times(wobbly_ramp, scale, Int.max_value()) == [0, 699_999, 700_000, 700_001, 999_999]
+}
+
+test "a tolerance of 0 still drops all of a long flat stream" {
+  flat = List.filled(100_000, each(0.0, 5e-324, -0.1, F64.max_value()))
+  expect kept_times(flat, 0.0, Int.max_value()) == [0, 99_999]
 }
 
 test "the readings on both sides of a long gap are kept" {

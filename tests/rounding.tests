@@ -1,4 +1,4 @@
-// Checks the tolerance and `interpolate` in exact arithmetic, for floats of every size.
+// Checks the points and `interpolate` in exact arithmetic, for floats of every size.
 import big { Integer }
 import random
 import thinner { Channel, Reading, interpolate }
@@ -44,16 +44,29 @@ fn check_reproduced(start: Reading, end: Reading, dropped: Reading, tolerance: F
   expect miss.compare(exact(tolerance).add(slack.mul_int(2))) <= 0
 }
 
-// Thins the readings and checks each one that's dropped. Returns how many were.
-fn check_dropped(readings: [Reading], tolerance: F64) -> Int {
+// Whether a segment from `start` may stop short of `next`. Its line has to miss a reading in
+// between, or come within rounding of that, unless their values are too far apart to subtract.
+fn may_stop_short(readings: [Reading], start: Reading, next: Reading, tolerance: F64) -> Bool {
+  if not (next.value - start.value).is_finite() { return true }
+  readings.filter(reading => start.time < reading.time < next.time).any(skipped => {
+    allowed = exact(tolerance).sub(rounding(start, skipped, tolerance))
+    not (skipped.value - start.value).is_finite() or not is_near_line(start, next, skipped, allowed)
+  })
+}
+
+// Thins the readings, and checks each one that's dropped or kept. Returns how many were dropped.
+fn check_thinned(readings: [Reading], tolerance: F64) -> Int {
   var channel = Channel.new(tolerance, Int.max_value())
   var points = readings.filter_map(reading => channel.add(reading.time, reading.value))
   if channel.flush() is some(point) { points.push(point) }
 
-  for reading in readings {
+  for at, reading in readings {
     next = points.find_where(point => point.time >= reading.time) else panic("the last is kept")
     if points[next] == reading {
       expect interpolate(points, reading.time) == reading.value
+      if next > 0 and readings.get(at + 1) is some(following) {
+        expect may_stop_short(readings, points[next - 1], following, tolerance)
+      }
     } else {
       check_reproduced(points[next - 1], points[next], reading, tolerance)
     }
@@ -62,7 +75,7 @@ fn check_dropped(readings: [Reading], tolerance: F64) -> Int {
   readings.size - points.size
 }
 
-test "noisy ramps are reproduced at every scale" (seed: u64) {
+test "noisy ramps are thinned and reproduced at every scale" (seed: u64) {
   var rng = random.new(seed), readings = List<Reading>(), time = 0
   scale = (1.0).ldexp(if rng.chance(0.3) { -1040 } else { rng.between(-1074, 960) })
   base = scale * rng.normal().ldexp(rng.below(55))
@@ -73,10 +86,10 @@ test "noisy ramps are reproduced at every scale" (seed: u64) {
     readings.push(Reading { time, value: base + scale * (rise * F64(time) + rng.normal()) })
   }
 
-  _ = check_dropped(readings, scale * 3.0 * rng.float())
+  _ = check_thinned(readings, scale * 3.0 * rng.float())
 }
 
-test "every four readings at the edges of the floats are reproduced" {
+test "every four readings at the edges of the floats are thinned and reproduced" {
   set_time_limit(120s)
   huge = F64.max_value()
   edges = [-huge, -huge / 2.0, -1.0, 0.0, 5e-324, huge / 2.0, huge]
@@ -87,7 +100,7 @@ test "every four readings at the edges of the floats are reproduced" {
       Reading { time, value: edges[choice / edges.size.pow(time) % edges.size] }
     })
 
-    dropped += check_dropped(readings, tolerance)
+    dropped += check_thinned(readings, tolerance)
   }
 
   expect dropped > 0
