@@ -133,6 +133,7 @@ pub fn Channel.add(edit self, time: Int, value: F64) -> Reading? fails BadReadin
 // Returns the latest reading as a point, unless it's one already. The channel carries on from it.
 pub fn Channel.flush(edit self) -> Reading? {
   claim @is_flush_of(old self, result)
+  claim never allocates
 
   point = try @held.take()
   @anchor = point
@@ -145,6 +146,7 @@ pub fn Channel.flush(edit self) -> Reading? {
 // its last reading forever. Any reading from `now` on would have made that one a point anyway.
 pub fn Channel.flush_overdue(edit self, now: Int) -> Reading? {
   claim @is_overdue_flush_of(old self, now, result)
+  claim never allocates
 
   if @is_overdue(now) { @flush() } else { none }
 }

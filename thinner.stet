@@ -73,6 +73,7 @@ pub fn Thinner.add(edit self, name: Str, time: Int, value: F64) -> Reading?
 
   claim @only_changed(name, old self)
   claim never allocates
+  claim terminates
 
   edit channel = @channels.get(name) else fail BadName.not_open
   channel.add(time, value)
