@@ -40,18 +40,21 @@ A time is an Int in any unit that you like, such as seconds, frames or `Clock.no
 demo/main.stet logs a day in a greenhouse, with three sensors and a loose wire.
 
 ## What's proved
-For any sequence of calls on a channel:
-- After a flush, `interpolate` on the points gives every accepted reading back within the tolerance, plus rounding of about 1e-14 × (twice the largest value's size + the tolerance) + 1e-29. That's proved for values and tolerances up to 1e30 in size.
+For any sequence of calls on a Channel or a Thinner:
+- After `flush`, `flush_all`, `close`, or a `flush_overdue` that finds the channel overdue, `interpolate` on the points that were returned gives every accepted reading back within the tolerance, plus rounding of about 1e-14 × (twice the largest value's size + the tolerance) + 1e-29. That's proved for values and tolerances up to 1e30 in size.
 - Points are real readings, and come once each and in order. After a flush they include the first reading and the last.
 - Two points in a row are more than `max_silence` apart only if no reading came between them.
-- A reading is refused exactly when it isn't finite, doesn't advance its channel's time or names no open channel. A refusal changes nothing.
+- `flush_all` and `flush_overdue` list the reading that each flushed channel held back, once and under its name, and nothing else. `flush_overdue` leaves a channel alone unless it's overdue.
+- No segment ends early. Apart from a channel's first reading, `add` returns a point only if the silent interval has run out, or the new reading's slope overflows or is outside those that a skipped reading allows. That's for any values, with slopes worked out in floats. Up to 1e30, it's also proved that a reading makes no point if the interval allows and its line is inside the tolerance of each skipped reading by more than rounding.
+- A reading is refused exactly when it isn't finite, doesn't advance its channel's time or names no open channel. `open` is refused exactly when the name is taken or a setting is bad, however many channels there are. A refusal changes nothing.
 - Opening, adding to, flushing or closing one channel leaves the others as they were.
-- Adding a reading allocates nothing, so a channel's memory never grows.
+- Given points in order, `interpolate` has a value exactly from the first to the last, and gives each point's own value at its time. Between two points it gives the usual formula's value, unless that overflows.
+- Adding a reading always ends and allocates nothing, and nor do a Channel's flushes, so its memory never grows.
 - No call panics.
 
 ## What's only tested
-- That readings are dropped whenever they can be: a segment goes on until a reading's own line would miss one that it skipped, or the silent interval runs out. This is compared with a slow model.
-- The tolerance for larger values, up to the largest float, and a tighter bound on rounding for tiny ones. These are checked in exact arithmetic.
-- The points that a Thinner's `flush_all`, `flush_overdue` and `close` return, and that calling `flush_overdue` with a time no later than the next reading's makes no extra points.
-
-Constant work was only measured. Adding a reading is one lookup in a hash map and then code with no loop, and it took about 20 ns whether there were a million readings or a hundred million.
+- The tolerance for values beyond 1e30, up to the largest float, and a tighter bound on rounding for tiny ones. These are checked in exact arithmetic, both on the lines between the points and on what `interpolate` gives back. So is that a segment ends only where its line would miss a reading, or come within rounding of that, or where values are too far apart to subtract.
+- That `interpolate` stays on the line where the values or the times are so far apart that the usual formula overflows. That's checked in exact arithmetic too.
+- That a reading takes constant work. test/constant_work.sh counts the built program's instructions, and the average for a reading may grow by at most 5% from a thousand readings to three million, or when they're far apart in time. It also checks that a name isn't searched for among 10,000 channels. It needs valgrind, and is skipped without it.
+- Which `BadReading` or `BadSetting` a refusal gives.
+- That calling `flush_overdue` with a time no later than the next reading's makes no extra points.
