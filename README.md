@@ -42,6 +42,7 @@ demo/main.stet logs a day in a greenhouse, with three sensors and a loose wire.
 ## What's proved
 For any sequence of calls on a Channel or a Thinner:
 - After `flush`, `flush_all`, `close`, or a `flush_overdue` that finds the channel overdue, `interpolate` on the points that were returned gives every accepted reading back within the tolerance, plus rounding of about 1e-14 × (twice the largest value's size + the tolerance) + 1e-29. That's proved for values and tolerances up to 1e30 in size.
+- For values of any size, the line between two points has a slope that each reading dropped between them allows, with slopes worked out in floats.
 - Points are real readings, and come once each and in order. After a flush they include the first reading and the last.
 - Two points in a row are more than `max_silence` apart only if no reading came between them.
 - `flush_all` and `flush_overdue` list the reading that each flushed channel held back, once and under its name, and nothing else. `flush_overdue` leaves a channel alone unless it's overdue.

@@ -39,7 +39,8 @@ pub type Channel {
   pub readonly readings: ProofOnly<List<Reading>> = proof_only([]),
   pub readonly points: ProofOnly<List<Reading>> = proof_only([]),
 }
-  claim @tolerance >= 0.0
+  claim @tolerance.is_finite() and @tolerance >= 0.0
+  claim every reading in @readings { reading.value.is_finite() }
 
   // Points are real readings. They come once each and in order, and start with the first reading.
   claim every point in @points {
@@ -62,6 +63,9 @@ pub type Channel {
         if anchor.time < reading.time < held.time { @door.allows_for(anchor, reading, @tolerance) }
       }
   }
+
+  // The door lets no slope through that has overflowed.
+  claim @door.is_bounded()
 
   // The door is never narrower than the skipped readings need it to be.
   claim if @held is none { identical(@door, Door.wide_open()) }
@@ -168,11 +172,15 @@ pub spec fn is_in_order(readings: [Reading]) -> Bool {
   }
 }
 
-// Whether the readings between `start` and `end` may be dropped.
+// Whether the readings between `start` and `end` may be dropped. That's said both by distance,
+// which stops at 1e30, and by slope, which holds for floats of any size.
 spec fn Channel.is_sound(self, start: Reading, end: Reading) -> Bool {
   every reading in @readings {
     if start.time < reading.time < end.time {
-      end.time - start.time <= @max_silence and line_fits(start, end, reading, @tolerance)
+      end.time - start.time <= @max_silence
+        and line_fits(start, end, reading, @tolerance)
+        and slope_between(start, end).is_finite()
+        and slope_fits(start, slope_between(start, end), reading, @tolerance)
     }
   }
 }

@@ -45,7 +45,8 @@ pub spec fn line_at(start: Reading, end: Reading, time: Int) -> F64 {
   start.value + (end.value - start.value) / F64(end.time - start.time) * F64(time - start.time)
 }
 
-// The prover follows rounding only for floats that are far from overflowing. Tests cover the rest.
+// The prover follows rounding only for floats that are far from overflowing. For the rest, there's
+// `slope_fits`, and tests.
 spec fn is_in_proved_range(start: Reading, dropped: Reading, tolerance: F64) -> Bool {
   start.value.abs() <= 1e30 and dropped.value.abs() <= 1e30 and 0.0 <= tolerance <= 1e30
 }
@@ -74,7 +75,6 @@ pub spec fn line_clearly_fits(
 // Whether the door is at least as narrow as `skipped` needs it to be.
 pub spec fn Door.allows_for(self, start: Reading, skipped: Reading, tolerance: F64) -> Bool {
   if not is_span(start.time, skipped.time) { return false }
-  if not is_in_proved_range(start, skipped, tolerance) { return true }
   run = F64(skipped.time - start.time)
   rise = skipped.value - start.value
   (rise - tolerance) / run <= @lowest and @highest <= (rise + tolerance) / run
@@ -95,6 +95,10 @@ pub spec fn slope_fits(start: Reading, slope: F64, skipped: Reading, tolerance: 
   run = F64(skipped.time - start.time)
   rise = skipped.value - start.value
   (rise - tolerance) / run <= slope <= (rise + tolerance) / run
+}
+
+pub spec fn Door.is_bounded(self) -> Bool {
+  -F64.max_value() <= @lowest and @highest <= F64.max_value()
 }
 
 pub spec fn Door.is_open_to(self, slope: F64) -> Bool { @lowest <= slope <= @highest }

@@ -89,6 +89,17 @@ test "noisy ramps are thinned and reproduced at every scale" (seed: u64) {
   _ = check_thinned(readings, scale * 3.0 * rng.float())
 }
 
+// A sensor that's out of range may report a huge number, such as 9.9e37, among ordinary ones.
+test "glitches of any size among ordinary readings are thinned and reproduced" (seed: u64) {
+  var rng = random.new(seed), readings = List<Reading>()
+  for time in 0..30 {
+    glitch = (2.0 * rng.float() - 1.0).ldexp(rng.between(0, 1023))
+    readings.push(Reading { time, value: if rng.chance(0.2) { glitch } else { rng.normal() } })
+  }
+
+  _ = check_thinned(readings, 3.0 * rng.float())
+}
+
 test "every four readings at the edges of the floats are thinned and reproduced" {
   set_time_limit(120s)
   huge = F64.max_value()
