@@ -47,7 +47,7 @@ For any sequence of calls on a Channel or a Thinner:
 - Two points in a row are more than `max_silence` apart only if no reading came between them.
 - `flush_all` and `flush_overdue` list the reading that each flushed channel held back, once and under its name, and nothing else. `flush_overdue` leaves a channel alone unless it's overdue.
 - No segment ends early. Apart from a channel's first reading, `add` returns a point only if the silent interval has run out, or the new reading's slope overflows or is outside those that a skipped reading allows. That's for any values, with slopes worked out in floats. Up to 1e30, it's also proved that a reading makes no point if the interval allows and its line is inside the tolerance of each skipped reading by more than rounding.
-- A reading is refused exactly when it isn't finite, doesn't advance its channel's time or names no open channel. `open` is refused exactly when the name is taken or a setting is bad, however many channels there are. A refusal changes nothing.
+- A reading is refused exactly when it isn't finite, doesn't advance its channel's time or names no open channel. `open` is refused exactly when the name is taken or a setting is bad, however many channels there are. A refusal gives a true reason, and changes nothing.
 - Opening, adding to, flushing or closing one channel leaves the others as they were.
 - Given points in order, `interpolate` has a value exactly from the first to the last, and gives each point's own value at its time. Between two points it gives the usual formula's value, unless that overflows.
 - Adding a reading always ends and allocates nothing, and nor do a Channel's flushes, so its memory never grows.
@@ -57,5 +57,4 @@ For any sequence of calls on a Channel or a Thinner:
 - The tolerance for values beyond 1e30, up to the largest float, and a tighter bound on rounding for tiny ones. These are checked in exact arithmetic, both on the lines between the points and on what `interpolate` gives back. So is that a segment ends only where its line would miss a reading, or come within rounding of that, or where values are too far apart to subtract.
 - That `interpolate` stays on the line where the values or the times are so far apart that the usual formula overflows. That's checked in exact arithmetic too.
 - That a reading takes constant work. test/constant_work.sh counts the built program's instructions, and the average for a reading may grow by at most 5% from a thousand readings to three million, or when they're far apart in time. It also checks that a name isn't searched for among 10,000 channels. It needs valgrind, and is skipped without it.
-- Which `BadReading` or `BadSetting` a refusal gives.
 - That calling `flush_overdue` with a time no later than the next reading's makes no extra points.

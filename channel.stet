@@ -80,6 +80,7 @@ pub type Channel {
 // in the unit of the readings' times.
 pub fn Channel.new(tolerance: F64, max_silence: Int) -> Channel fails BadSetting {
   claim succeeds == are_valid_settings(tolerance, max_silence)
+  claim if fails BadSetting(problem) { problem.is_true_of(tolerance, max_silence) }
   claim if succeeds {
     result.has_settings(tolerance, max_silence) and result.readings.size == 0
   }
@@ -93,6 +94,7 @@ pub fn Channel.new(tolerance: F64, max_silence: Int) -> Channel fails BadSetting
 // the reading before this one, so store the point's own time and value.
 pub fn Channel.add(edit self, time: Int, value: F64) -> Reading? fails BadReading {
   claim succeeds == (old self).accepts(time, value)
+  claim if fails BadReading(problem) { problem.is_true_of(old self, time, value) }
   claim if fails { identical(self, old self) }
   claim if succeeds { @follows(old self, Reading { time, value }, result) }
   claim if succeeds and result is some(point) {
@@ -164,6 +166,24 @@ fn Channel.is_overdue(self, now: Int) -> Bool {
 
 pub spec fn are_valid_settings(tolerance: F64, max_silence: Int) -> Bool {
   tolerance.is_finite() and tolerance >= 0.0 and max_silence >= 0
+}
+
+// Whether this names a setting that really is bad.
+pub spec fn BadSetting.is_true_of(self, tolerance: F64, max_silence: Int) -> Bool {
+  match self {
+    :tolerance => not (tolerance.is_finite() and tolerance >= 0.0)
+    :max_silence => max_silence < 0
+  }
+}
+
+// Whether this is what's wrong with a reading. One that's both is refused as not finite.
+pub spec fn BadReading.is_true_of(self, channel: Channel, time: Int, value: F64) -> Bool {
+  match self {
+    :not_finite => not value.is_finite()
+    :not_later(latest) => {
+      value.is_finite() and time <= latest and channel.readings.last()?.time == latest
+    }
+  }
 }
 
 pub spec fn is_in_order(readings: [Reading]) -> Bool {

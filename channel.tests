@@ -64,6 +64,12 @@ test "a refused reading changes nothing" {
   expect fields(channel) == fields(before)
 }
 
+test "a reading that's both not finite and too early is refused as not finite" {
+  var channel = Channel.new(0.5, 100)
+  _ = channel.add(5, 1.0)
+  expect channel.add(each(4, 5), each(F64.nan(), F64.infinity())) fails :not_finite
+}
+
 test "a tolerance that's negative or isn't finite is refused" {
   expect Channel.new(each(-0.1, F64.nan(), F64.infinity()), 100) fails :tolerance
 }

@@ -31,6 +31,15 @@ test "a name has to be open to be used, and free to be opened" {
   expect sensors.add("air", 0, 3.0) == Reading { time: 0, value: 3.0 }
 }
 
+test "a named channel says why it refused a reading" {
+  var sensors = Thinner.new()
+  sensors.open("air", 0.1, 60)
+  _ = sensors.add("air", 1_800_000_000, 1.0)
+  expect sensors.add("air", 1_800_000_001, F64.nan()) fails BadReading.not_finite
+  expect sensors.add("air", 7, 1.0) fails BadReading.not_later(1_800_000_000)
+  expect sensors.add("soil", 7, F64.nan()) fails BadName.not_open
+}
+
 test "thousands of channels can be open at once, under any names" {
   names = List.filled_by(5000, i => "sensor {i}") + ["", " ", "Sensor 1", "é", "x".repeat(10_000)]
   var sensors = Thinner.new()
