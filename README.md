@@ -41,7 +41,7 @@ demo/main.stet logs a day in a greenhouse, with three sensors and a loose wire.
 
 ## What's proved
 For any sequence of calls on a Channel or a Thinner:
-- After `flush`, `flush_all`, `close`, or a `flush_overdue` that finds the channel overdue, `interpolate` on the points that were returned gives every accepted reading back within the tolerance, plus rounding of about 1e-14 × (twice the largest value's size + the tolerance) + 1e-29. That's proved for values and tolerances up to 1e30 in size.
+- After `flush`, `flush_all`, `close`, or a `flush_overdue` that finds the channel overdue, `interpolate` on the points that were returned gives every accepted reading back within the tolerance, plus rounding. That's at most 1e-29, plus 1e-14 of the sizes of the reading, the point before it and the tolerance. It's proved where those three are up to 1e30, whatever else is in the stream.
 - For values of any size, the line between two points has a slope that each reading dropped between them allows, with slopes worked out in floats.
 - Points are real readings, and come once each and in order. After a flush they include the first reading and the last.
 - Two points in a row are more than `max_silence` apart only if no reading came between them.

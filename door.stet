@@ -47,7 +47,7 @@ pub spec fn line_at(start: Reading, end: Reading, time: Int) -> F64 {
 
 // The prover follows rounding only for floats that are far from overflowing. For the rest, there's
 // `slope_fits`, and tests.
-spec fn is_in_proved_range(start: Reading, dropped: Reading, tolerance: F64) -> Bool {
+pub spec fn is_in_proved_range(start: Reading, dropped: Reading, tolerance: F64) -> Bool {
   start.value.abs() <= 1e30 and dropped.value.abs() <= 1e30 and 0.0 <= tolerance <= 1e30
 }
 

@@ -2,8 +2,8 @@
 // only here for its proofs.
 import ./channel as single { appended }
 import ./door {
-  clear_line_is_admitted, line_at, line_clearly_fits, line_fits, slope_between, slope_fits,
-  slope_is_in_range,
+  clear_line_is_admitted, is_in_proved_range, line_at, line_clearly_fits, line_fits, slope_between,
+  slope_fits, slope_is_in_range,
 }
 import ./thinner { Channel, Reading, Thinner, interpolate, point_named }
 
@@ -17,17 +17,14 @@ pub fn ending_reproduces_readings(
   name: Str,
   ending: Ending,
   edit stored: List<Reading>,
-  largest: F64,
 ) {
   proved require sensors.is_open(name) and identical(stored, sensors.channel(name).points)
-  proved require is_within(sensors.channel(name), largest)
   proved require if ending is :flush_overdue(now) { sensors.channel(name).is_overdue_at(now) }
 
   spec channel = (old sensors).channel(name)
 
-  claim succeeds and every reading in channel.readings {
-    is_close(interpolate(stored, reading.time), reading.value, channel.tolerance, largest)
-  }
+  claim succeeds
+    and every reading in channel.readings { is_reproduced(stored, reading, channel.tolerance) }
 
   last = match ending {
     :flush => sensors.flush(name)
@@ -38,9 +35,9 @@ pub fn ending_reproduces_readings(
 
   if last is some(point) { stored.push(point) }
   prove every at, reading in channel.readings {
-    is_close(interpolate(stored, reading.time), reading.value, channel.tolerance, largest)
+    is_reproduced(stored, reading, channel.tolerance)
   } by {
-    points_reproduce_readings(channel, stored, at, largest)
+    points_reproduce_readings(channel, stored, at)
   }
 }
 
@@ -50,28 +47,27 @@ fn find_point(points: [(Text, Reading)], name: Str) -> Reading? {
   points[try points.find_where(pair => pair.0 == name)].1
 }
 
-// Whether `largest` is a limit on the size of the channel's values, in the range that's proved.
-spec fn is_within(channel: Channel, largest: F64) -> Bool {
-  largest <= 1e30
-    and channel.tolerance <= 1e30
-    and every reading in channel.readings { reading.value.abs() <= largest }
-}
-
-// Whether a value was found, and is within the tolerance of the one that was read, up to rounding.
-spec fn is_close(found: F64?, actual: F64, tolerance: F64, largest: F64) -> Bool {
-  rounding = 1e-14 * (largest + largest + tolerance) + 1e-29
-  found is some(value) and (value - actual).abs() <= tolerance + rounding
+// Whether `interpolate` gives a reading back: exactly if it's a point, and otherwise within the
+// tolerance, up to rounding. Only the reading and the point before it count toward that rounding.
+spec fn is_reproduced(points: [Reading], reading: Reading, tolerance: F64) -> Bool {
+  value = interpolate(points, reading.time) else return false
+  next = points.find_where(point => point.time >= reading.time) else return false
+  if points[next].time == reading.time { return identical(value, reading.value) }
+  start = points.get(next - 1) else return false
+  if not is_in_proved_range(start, reading, tolerance) { return true }
+  rounding = 1e-14 * (start.value.abs() + reading.value.abs() + tolerance) + 1e-29
+  (value - reading.value).abs() <= tolerance + rounding
 }
 
 // A channel's points, with any reading that it holds back, reproduce each reading that it ever
 // accepted. `at` picks the reading.
-pub proof fn points_reproduce_readings(channel: Channel, points: [Reading], at: Int, largest: F64) {
+pub proof fn points_reproduce_readings(channel: Channel, points: [Reading], at: Int) {
   require identical(points, appended(channel.points, channel.held_back()))
-  require 0 <= at < channel.readings.size, is_within(channel, largest)
+  require 0 <= at < channel.readings.size
 
   spec reading = channel.readings[at]
 
-  claim is_close(interpolate(points, reading.time), reading.value, channel.tolerance, largest)
+  claim is_reproduced(points, reading, channel.tolerance)
 
   next = points.find_where(point => point.time >= reading.time) else return
   if points[next].time == reading.time {
@@ -80,20 +76,9 @@ pub proof fn points_reproduce_readings(channel: Channel, points: [Reading], at: 
   }
 
   start = points[next - 1]
+  if not is_in_proved_range(start, reading, channel.tolerance) { return }
   prove line_fits(start, points[next], reading, channel.tolerance)
-  prove start.value.abs() <= largest
-  rounding_grows(start.value.abs(), reading.value.abs(), largest, channel.tolerance)
   prove line_at(start, points[next], reading.time).is_finite()
-}
-
-proof fn rounding_grows(first: F64, second: F64, largest: F64, tolerance: F64) {
-  require 0.0 <= first <= largest, 0.0 <= second <= largest
-  require largest <= 1e30, 0.0 <= tolerance <= 1e30
-
-  spec exact = 1e-14 * (first + second + tolerance)
-  spec limit = 1e-14 * (largest + largest + tolerance)
-
-  claim tolerance + (exact + 1e-29) <= tolerance + (limit + 1e-29) <= 2e30
 }
 
 // A reading costs the user no point if the silent interval allows, and the line to it from the
