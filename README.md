@@ -45,7 +45,7 @@ For any sequence of calls on a Channel or a Thinner:
 - For values of any size, the line between two points has a slope that each reading dropped between them allows, with slopes worked out in floats.
 - Points are real readings, and come once each and in order. After a flush they include the first reading and the last.
 - Two points in a row are more than `max_silence` apart only if no reading came between them.
-- `flush_all` and `flush_overdue` list the reading that each flushed channel held back, once and under its name, and nothing else. `flush_overdue` leaves a channel alone unless it's overdue.
+- `flush_all` and `flush_overdue` list the reading that each flushed channel held back, once and under its name, and nothing else. `flush_overdue` leaves a channel alone unless it's overdue, and makes no extra point if `now` is no later than the channel's next reading.
 - No segment ends early. Apart from a channel's first reading, `add` returns a point only if the silent interval has run out, or the new reading's slope overflows or is outside those that a skipped reading allows. That's for any values, with slopes worked out in floats. Up to 1e30, it's also proved that a reading makes no point if the interval allows and its line is inside the tolerance of each skipped reading by more than rounding.
 - A reading is refused exactly when it isn't finite, doesn't advance its channel's time or names no open channel. `open` is refused exactly when the name is taken or a setting is bad, however many channels there are. A refusal gives a true reason, and changes nothing.
 - Opening, adding to, flushing or closing one channel leaves the others as they were.
@@ -57,4 +57,3 @@ For any sequence of calls on a Channel or a Thinner:
 - The tolerance for values beyond 1e30, up to the largest float, and a tighter bound on rounding for tiny ones. These are checked in exact arithmetic, both on the lines between the points and on what `interpolate` gives back. So is that a segment ends only where its line would miss a reading, or come within rounding of that, or where values are too far apart to subtract.
 - That `interpolate` stays on the line where the values or the times are so far apart that the usual formula overflows. That's checked in exact arithmetic too.
 - That a reading takes constant work. test/constant_work.sh counts the built program's instructions, and the average for a reading may grow by at most 5% from a thousand readings to three million, or when they're far apart in time. It also checks that a name isn't searched for among 10,000 channels. It needs valgrind, and is skipped without it.
-- That calling `flush_overdue` with a time no later than the next reading's makes no extra points.

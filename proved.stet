@@ -109,3 +109,21 @@ pub fn close_reading_makes_no_point(
 
   channel.add(next.time, next.value)
 }
+
+// Flushing what's overdue only brings a point forward. Once the next reading has come, a channel
+// that was watched is just like one that was left alone, and has returned the same points.
+pub fn overdue_flush_makes_no_extra_point(
+  edit watched: Channel,
+  edit left_alone: Channel,
+  now: Int,
+  next: Reading,
+) {
+  proved require identical(watched, left_alone)
+  proved require watched.accepts(next.time, next.value), now <= next.time
+
+  claim succeeds and identical(watched, left_alone)
+
+  _ = watched.flush_overdue(now)
+  _ = watched.add(next.time, next.value)
+  _ = left_alone.add(next.time, next.value)
+}
