@@ -1,7 +1,8 @@
 # Notes
 
 ## Open questions
-- SPEC.md says that the user "passes in the readings and the time". That may be just each reading's time, or also the present time, so that a channel whose sensor has stopped doesn't hold its last reading forever. The package takes both.
+- SPEC.md says that the user "passes in the readings and the time". That may be just each reading's time, or also the present time, so that a channel whose sensor has stopped doesn't hold its last reading forever. The package takes both. If the present time is ahead of the readings by more than the silent interval, as with a backlog, `flush_overdue` can keep every reading. Should it measure from when a reading arrived instead?
+- How much does "up to floating-point rounding" allow? Here it's relative to the larger of a reading and the point before it, so a tolerance of 0 isn't lossless: of (0, 0), (49, 1) and (98, 2), the middle one comes back as 0.9999999999999999. At worst, a huge point swamps a small reading: of (0, 1e20), (1e17, 20) and (1e17 + 1, 500), the middle one comes back as 0, with a tolerance of 0.1. A slope can also underflow, which loses readings below about 1e-304. The alternative is to keep each reading that rounding leaves in doubt, which would stop thinning ramps at a tolerance of 0.
 
 ## Rules that must always hold
 1. After a flush, straight lines between my points pass within the tolerance of every reading that was dropped, up to floating-point rounding.

@@ -35,7 +35,9 @@ A time is an Int in any unit that you like, such as seconds, frames or `Clock.no
 
 `add` fails with `BadReading` if the value isn't finite or the time isn't after the channel's latest, and you can carry on with the next reading. `open` fails with `BadSetting` if a setting is negative or isn't finite. A name that isn't open, or that's opened twice, is a `BadName`.
 
-`interpolate(points, time)` reads a value back from one channel's points. If you'd rather keep a channel inside each of a game's objects than give it a name, use `Channel.new(tolerance, max_silence)`, which has `add`, `flush` and `flush_overdue`.
+Give `flush_overdue` a `now` by the readings' own clock. If readings arrive late, subtract their delay, or it makes extra points: with a delay beyond `max_silence`, it can keep every reading.
+
+`interpolate(points, time)` reads a value back from one channel's points. They have to be in order of time, which it doesn't check. If you'd rather keep a channel inside each of a game's objects than give it a name, use `Channel.new(tolerance, max_silence)`, which has `add`, `flush` and `flush_overdue`.
 
 demo/main.stet logs a day in a greenhouse, with three sensors and a loose wire.
 
@@ -54,6 +56,6 @@ For any sequence of calls on a Channel or a Thinner:
 - No call panics.
 
 ## What's only tested
-- The tolerance for values beyond 1e30, up to the largest float, and a tighter bound on rounding for tiny ones. These are checked in exact arithmetic, both on the lines between the points and on what `interpolate` gives back. So is that a segment ends only where its line would miss a reading, or come within rounding of that, or where values are too far apart to subtract.
+- The tolerance for values beyond 1e30, up to the largest float, and a tighter bound on rounding: about 2e-15 in place of 1e-14, and 2e-300 in place of 1e-29. These are checked in exact arithmetic, both on the lines between the points and on what `interpolate` gives back. So is that a segment ends only where its line would miss a reading, or come within rounding of that, or where values are too far apart to subtract.
 - That `interpolate` stays on the line where the values or the times are so far apart that the usual formula overflows. That's checked in exact arithmetic too.
 - That a reading takes constant work. test/constant_work.sh counts the built program's instructions, and the average for a reading may grow by at most 5% from a thousand readings to three million, or when they're far apart in time. It also checks that a name isn't searched for among 10,000 channels. It needs valgrind, and is skipped without it.

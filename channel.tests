@@ -129,6 +129,18 @@ test "times can be further apart than an Int holds" {
 
 test "a negative silent interval is refused" { expect Channel.new(0.5, -1) fails :max_silence }
 
+test "a clock that's ahead of the readings makes extra points" {
+  (lag, expected) = each((0, 3), (16, 31))
+  var channel = Channel.new(0.5, 15), count = 0
+  for time in 0..=30 {
+    if channel.add(time, 1.0) is not none { count += 1 }
+    if channel.flush_overdue(time + lag) is not none { count += 1 }
+  }
+
+  if channel.flush() is not none { count += 1 }
+  expect count == expected
+}
+
 type Small = Int where 0 <= it <= 6
 
 test "flushing what's overdue never changes the points" (silence: Small, steps: [(Small, Small)]) {
