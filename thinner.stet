@@ -7,11 +7,16 @@ must not panic
 
 import ./channel as single { are_valid_settings, is_in_order }
 import ./door { is_span, line_at }
+import ./track as joint
 
 pub type Reading = door.Reading
 pub type Channel = single.Channel
 pub type BadSetting = single.BadSetting
 pub type BadReading = single.BadReading
+
+pub type Group = joint.Group
+pub type Track = joint.Track
+pub type BadTrackSetting = joint.BadTrackSetting
 
 // Why a channel's name was refused.
 pub type BadName = not_open | already_open
