@@ -158,8 +158,18 @@ pub fn Channel.flush_overdue(edit self, now: Int) -> Reading? {
 }
 
 // Whether more than the silent interval has passed since the latest point.
-fn Channel.is_overdue(self, now: Int) -> Bool {
+internal fn Channel.is_overdue(self, now: Int) -> Bool {
   @anchor is some(anchor) and i128(now) - i128(anchor.time) > @max_silence
+}
+
+internal fn Channel.latest_time(self) -> Int? { (@held else @anchor)?.time }
+
+// Whether `add` would end the current segment if it were given `next`, which has to be later than
+// the latest reading. A track asks all of its channels before it changes any.
+internal fn Channel.would_end_segment(self, next: Reading) -> Bool {
+  anchor = @anchor else return false
+  held = @held else return false
+  @is_overdue(next.time) or not @door.narrowed(anchor, held, @tolerance).admits(anchor, next)
 }
 
 // The claims above are written in terms of these definitions, which are never compiled.

@@ -15,8 +15,10 @@ pub type BadSetting = single.BadSetting
 pub type BadReading = single.BadReading
 
 pub type Group = joint.Group
+pub type Keyframe = joint.Keyframe
 pub type Track = joint.Track
 pub type BadTrackSetting = joint.BadTrackSetting
+pub type BadSample = joint.BadSample
 
 // Why a channel's name was refused.
 pub type BadName = not_open | already_open

@@ -34,3 +34,113 @@ test "each refusal of a setting says what was wrong" {
     == "the tolerance of the group at index 2 has to be finite, and can't be negative"
   expect "{BadTrackSetting.max_silence}" == "the maximum silent interval can't be negative"
 }
+
+const no_limit = Int.max_value()
+
+fn keyframe(time: Int, values: [F64]) -> Keyframe { Keyframe { time, values } }
+
+// Thins samples that were taken at times 0, 1, 2 and so on, and flushes at the end.
+fn thinned(groups: [Group], samples: [List<F64>], max_silence: Int = no_limit) -> List<Keyframe> {
+  var track = Track.new(groups, max_silence), keyframes = List<Keyframe>()
+  for time, values in samples {
+    if track.add(time, values) is some(kept) { keyframes.push(kept) }
+  }
+
+  if track.flush() is some(kept) { keyframes.push(kept) }
+  keyframes
+}
+
+fn times(keyframes: [Keyframe]) -> List<Int> { keyframes.map(kept => kept.time) }
+
+test "a path keeps its ends and its corner, each when the call after it shows that it's needed" {
+  var track = Track.new([group(2, 0.5)], no_limit)
+  expect track.flush() is none
+  expect track.add(0, [0.0, 0.0]) == keyframe(0, [0.0, 0.0])
+  expect track.flush() is none
+  for time in 1..=3 { expect track.add(time, [F64(time), 0.0]) is none }
+  expect track.add(4, [3.0, 1.0]) == keyframe(3, [3.0, 0.0])
+  expect track.add(5, [3.0, 2.0]) is none
+  expect track.add(6, [3.0, 3.0]) is none
+  expect track.flush() == keyframe(6, [3.0, 3.0])
+  expect track.flush() is none
+}
+
+fn bump(height: F64) -> List<List<F64>> { [0.0, height, 0.0].map(value => List.filled(3, value)) }
+
+test "a group's tolerance is a distance, which its values share" {
+  expect times(thinned([group(3)], bump(0.75))) == [0, 1, 2]
+  expect times(thinned([group(3)], bump(0.5))) == [0, 2]
+  expect times(thinned([group(1), group(1), group(1)], bump(0.75))) == [0, 2]
+}
+
+test "each group has its own tolerance, and any of them can end the segment" {
+  samples: List<List<F64>> = [
+    [0.0, 0.0, 0.0],
+    [1.0, 0.0, 4.0],
+    [2.0, 0.0, 0.0],
+    [3.0, 0.0, 0.0],
+    [4.0, 0.0, 40.0],
+  ]
+
+  expect thinned([group(2, 0.5), group(1, 5.0)], samples)
+    == [keyframe(0, samples[0]), keyframe(3, [3.0, 0.0, 0.0]), keyframe(4, samples[4])]
+}
+
+test "a keyframe has the very bits that it was given" {
+  samples: List<List<F64>> = [[-0.0, 5e-324], [0.1, -F64.max_value()], [-0.0, 0.0]]
+  for kept in thinned([group(2, 0.0)], samples) {
+    expect kept.values.map(value => value.bits()) == samples[kept.time].map(value => value.bits())
+  }
+}
+
+test "a sample is refused for the first reason that applies, and changes nothing" {
+  var track = Track.new([group(1), group(1)], no_limit)
+  for time in [0, 1] { _ = track.add(time, [0.0, 0.0]) }
+
+  expect track.add(2, [100.0, F64.nan()]) fails :not_finite(1)
+  expect track.add(1, [F64.infinity(), F64.nan()]) fails :not_finite(0)
+  expect track.add(1, [F64.nan()]) fails :wrong_size(2)
+  expect track.add(2, []) fails :wrong_size(2)
+  expect track.add(2, [100.0, 0.0, 0.0]) fails :wrong_size(2)
+  expect track.add(1, [0.0, 0.0]) fails :not_later(1)
+
+  expect track.add(2, [0.0, 0.0]) is none
+  expect track.flush() == keyframe(2, [0.0, 0.0])
+  expect track.add(2, [0.0, 0.0]) fails :not_later(2)
+}
+
+test "each refusal of a sample says what was wrong" {
+  expect "{BadSample.wrong_size(3)}"
+    == "the sample doesn't have its track's number of values, which is 3"
+  expect "{BadSample.not_finite(1)}" == "the sample's value at index 1 isn't a finite number"
+  expect "{BadSample.not_later(7)}" == "the sample isn't later than its track's latest, at 7"
+}
+
+test "a track that stands still has a keyframe in each silent interval" {
+  still = List.filled(8, List.filled(2, 1.0))
+  expect times(thinned([group(2)], still, max_silence: 3)) == [0, 3, 6, 7]
+  expect times(thinned([group(2)], still, max_silence: each(0, 1))) == [0, 1, 2, 3, 4, 5, 6, 7]
+}
+
+test "a track that has gone quiet gives up its last sample when its interval runs out" {
+  var track = Track.new([group(2)], 10)
+  expect track.flush_overdue(Int.max_value()) is none
+  for time in [0, 3] { _ = track.add(time, [1.0, 2.0]) }
+  expect track.flush_overdue(each(Int.min_value(), 10)) is none
+  expect track.flush_overdue(11) == keyframe(3, [1.0, 2.0])
+  expect track.add(4, [1.0, 2.0]) is none
+}
+
+test "a track's times can be further apart than an Int holds" {
+  var track = Track.new([group(2)], no_limit)
+  given = [Int.min_value(), -2, -1, 0, Int.max_value()]
+  expect times(given.filter_map(time => track.add(time, [1.0, 2.0]))) == [Int.min_value(), -1, 0]
+}
+
+test "any one of 1,024 values can end the segment" {
+  // A tolerance of 32 leaves 1 for each value.
+  (height, expected) = each((1.0, 2), (32.5, 3))
+  var samples = List.filled(3, List.filled(1024, 0.0))
+  samples[1][each(0, 500, 1023)] = height
+  expect thinned([group(1024, 32.0)], samples).size == expected
+}
