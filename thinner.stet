@@ -218,6 +218,18 @@ pub fn interpolate(points: [Reading], time: Int) -> F64? {
   value_between(start, end, time)
 }
 
+// Returns all of a track's values at `time`, each as `interpolate` would. The keyframes have to be
+// in order of time. It's none before the first, after the last, and between two that have different
+// numbers of values.
+pub fn interpolate_track(keyframes: [Keyframe], time: Int) -> List<F64>? {
+  next = keyframes.partition_point(keyframe => keyframe.time < time)
+  end = try keyframes.get(next)
+  if end.time == time { return end.values }
+  start = try keyframes.get(next - 1)
+  if start.values.size != end.values.size { return none }
+  List.filled_by(end.values.size, i => value_between(start.reading(i), end.reading(i), time))
+}
+
 fn value_between(start: Reading, end: Reading, time: Int) -> F64 {
   require start.time < time < end.time
 

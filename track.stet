@@ -11,6 +11,13 @@ pub data Group { size: Int, tolerance: F64 }
 // A sample that was kept: its time, and all of its track's values in the order of the groups.
 pub data Keyframe { time: Int, values: List<F64> }
 
+// One of its values, as that value's own channel sees it.
+internal fn Keyframe.reading(self, i: Int) -> Reading {
+  proved require 0 <= i < @values.size
+
+  Reading { time: @time, value: @values[i] }
+}
+
 // Why a track couldn't be made. `size` and `tolerance` hold the index of the group.
 pub type BadTrackSetting = no_groups | size(Int) | too_many_values | tolerance(Int) | max_silence
 
