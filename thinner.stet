@@ -8,6 +8,7 @@ must not panic
 import ./channel as single { are_valid_settings, is_in_order }
 import ./door { is_span, line_at }
 import ./track as joint
+import ./track_thinner
 
 pub type Reading = door.Reading
 pub type Channel = single.Channel
@@ -19,6 +20,8 @@ pub type Keyframe = joint.Keyframe
 pub type Track = joint.Track
 pub type BadTrackSetting = joint.BadTrackSetting
 pub type BadSample = joint.BadSample
+pub type TrackThinner = track_thinner.TrackThinner
+pub type BadTrackName = track_thinner.BadTrackName
 
 // Why a channel's name was refused.
 pub type BadName = not_open | already_open

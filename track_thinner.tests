@@ -1,0 +1,103 @@
+fn pair(tolerance: F64 = 1.0) -> List<Group> { [Group { size: 2, tolerance }] }
+
+fn still_at(time: Int) -> Keyframe { Keyframe { time, values: [1.0, 1.0] } }
+
+test "each track has its own silent interval and its own time" {
+  var objects = TrackThinner.new()
+  objects.open("ship", pair(), max_silence: 10)
+  objects.open("rock", pair(), max_silence: 100)
+  times = [0, 4, 8, 12, 16]
+  expect times.filter_map(time => objects.add("ship", time, [1.0, 1.0]))
+    == [still_at(0), still_at(8)]
+  expect times.filter_map(time => objects.add("rock", time, [1.0, 1.0])) == [still_at(0)]
+
+  expect objects.flush_overdue(18).is_empty()
+  expect objects.flush_overdue(19) == [("ship", still_at(16))]
+  expect objects.add("ship", 17, [1.0, 1.0]) is none
+  expect objects.close("rock") == still_at(16)
+  expect objects.flush_all() == [("ship", still_at(17))]
+  expect objects.flush_all().is_empty()
+}
+
+fn sized(sizes: [Int]) -> List<Group> { sizes.map(size => Group { size, tolerance: 1.0 }) }
+
+test "a name stays free while its settings are refused, and is then taken" {
+  var objects = TrackThinner.new()
+  largest = Int.max_value()
+  expect objects.open("ship", [], 10) fails BadTrackSetting.no_groups
+  expect objects.open("ship", sized([0]), 10) fails BadTrackSetting.size(0)
+  expect objects.open("ship", sized([1000, 25]), 10) fails BadTrackSetting.too_many_values
+  expect objects.open("ship", sized([largest, largest]), 10) fails BadTrackSetting.too_many_values
+  expect objects.open("ship", pair() + pair(F64.nan()), 10) fails BadTrackSetting.tolerance(1)
+  expect objects.open("ship", pair(), -1) fails BadTrackSetting.max_silence
+
+  expect objects.open("ship", sized([1000, 24]), 10) succeeds
+  expect objects.open("ship", sized([1000, 24]), 10) fails BadTrackName.already_open
+  expect objects.open("ship", [], 10) fails BadTrackName.already_open
+}
+
+test "a track's name has to be open to be used, and starts afresh once it's closed" {
+  var objects = TrackThinner.new()
+  expect objects.add("ship", 0, [F64.nan()]) fails BadTrackName.not_open
+  expect objects.flush("ship") fails :not_open
+  expect objects.close("ship") fails :not_open
+
+  objects.open("ship", pair(), 60)
+  for time in [5, 6] { _ = objects.add("ship", time, [1.0, 1.0]) }
+  expect objects.add("ship", 6, [1.0, 1.0]) fails BadSample.not_later(6)
+  expect objects.open("ship", pair(), 60) fails BadTrackName.already_open
+  expect objects.close("ship") == still_at(6)
+
+  objects.open("ship", pair(), 60)
+  expect objects.add("ship", 0, [1.0, 1.0]) == still_at(0)
+}
+
+test "each refusal of a name says what was wrong" {
+  expect "{BadTrackName.not_open}" == "no open track has that name"
+  expect "{BadTrackName.already_open}" == "a track with that name is already open"
+}
+
+type Object = rock | ship | star
+type Level = Int where 0 <= it <= 3
+type Step = add(Object, Level) | flush(Object) | reopen(Object) | flush_all | flush_overdue(Level)
+
+fn Object.groups(self) -> List<Group> { pair(F64(Int(self))) }
+
+fn by_name(keyframes: [(Text, Keyframe)]) -> List<(Text, Keyframe)> {
+  keyframes.sorted_by(((name, _)) => name[..])
+}
+
+test "tracks that share a thinner act as they would alone" (steps: List<Step>) {
+  var together = TrackThinner.new()
+  var alone = Object.all.map(object => Track.new(object.groups(), 8))
+  for object in Object.all { together.open(object.name, object.groups(), 8) }
+
+  for time, step in steps {
+    match step {
+      :add(object, level) => {
+        values = [F64(time), F64(level)]
+        expect together.add(object.name, time, values) == alone[Int(object)].add(time, values)
+      }
+      :flush(object) => expect together.flush(object.name) == alone[Int(object)].flush()
+      :reopen(object) => {
+        expect together.close(object.name) == alone[Int(object)].flush()
+        together.open(object.name, object.groups(), 8)
+        alone[Int(object)] = Track.new(object.groups(), 8)
+      }
+      :flush_all => {
+        expected =
+          Object.all.filter_map(object => { (Text(object.name), try alone[Int(object)].flush()) })
+
+        expect by_name(together.flush_all()) == expected
+      }
+      :flush_overdue(wait) => {
+        now = time + 3 * wait
+        expected = Object.all.filter_map(object => {
+          (Text(object.name), try alone[Int(object)].flush_overdue(now))
+        })
+
+        expect by_name(together.flush_overdue(now)) == expected
+      }
+    }
+  }
+}
