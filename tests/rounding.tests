@@ -1,7 +1,7 @@
-// Checks the points and `interpolate` in exact arithmetic, for floats of every size.
+// Checks what is kept and what is read back in exact arithmetic, for floats of every size.
 import big { Integer }
 import random
-import thinner { Channel, Reading, interpolate }
+import thinner { Channel, Group, Keyframe, Reading, Track, interpolate, interpolate_track }
 
 // A finite float, as a whole multiple of 2^-1127. Even the smallest is one.
 fn exact(x: F64) -> Integer {
@@ -163,4 +163,95 @@ test "interpolate stays on the line between any two points" (seed: u64) {
     start = Reading { time: times[0], value: any_value(edit rng) }
     check_interpolated(start, Reading { time: times[2], value: any_value(edit rng) }, times[1])
   }
+}
+
+fn reading_of(sample: Keyframe, i: Int) -> Reading {
+  Reading { time: sample.time, value: sample.values[i] }
+}
+
+// Checks each group's distance from what's read back. Each of its values adds its own rounding.
+fn check_distances(groups: [Group], start: Keyframe, dropped: Keyframe, found: [F64]) {
+  var first = 0
+  for group in groups {
+    var squares = Integer.from_int(0), allowed = exact(group.tolerance)
+    for i in first..first + group.size {
+      miss = exact(found[i]).sub(exact(dropped.values[i]))
+      squares = squares.add(miss.mul(miss))
+      slack = rounding(reading_of(start, i), reading_of(dropped, i), group.tolerance)
+      allowed = allowed.add(slack.mul_int(2))
+    }
+
+    expect squares.compare(allowed.mul(allowed)) <= 0
+    first += group.size
+  }
+}
+
+// Whether some value would let a channel with that value's part of the tolerance stop short.
+fn track_may_stop_short(
+  samples: [Keyframe],
+  groups: [Group],
+  start: Keyframe,
+  next: Keyframe,
+) -> Bool {
+  parts =
+    groups.flat_map(group => List.filled(group.size, group.tolerance / F64(group.size).sqrt()))
+  for i, part in parts {
+    readings = samples.map(sample => reading_of(sample, i))
+    if may_stop_short(readings, reading_of(start, i), reading_of(next, i), part) { return true }
+  }
+
+  false
+}
+
+// Thins the samples, and checks each one that's dropped or kept. Returns how many were dropped.
+fn check_track(samples: [Keyframe], groups: [Group]) -> Int {
+  var track = Track.new(groups, Int.max_value())
+  var keyframes = samples.filter_map(sample => track.add(sample.time, sample.values))
+  if track.flush() is some(keyframe) { keyframes.push(keyframe) }
+
+  for at, sample in samples {
+    next = keyframes.find_where(kept => kept.time >= sample.time) else panic("the last is kept")
+    found = interpolate_track(keyframes, sample.time) else panic("the first is kept")
+    if keyframes[next].time == sample.time {
+      expect keyframes[next] == sample and found == sample.values
+      if next > 0 and samples.get(at + 1) is some(following) {
+        expect track_may_stop_short(samples, groups, keyframes[next - 1], following)
+      }
+    } else {
+      check_distances(groups, keyframes[next - 1], sample, found)
+    }
+  }
+
+  samples.size - keyframes.size
+}
+
+test "groups of very different scales are thinned and reproduced together" (seed: u64) {
+  var rng = random.new(seed), time = 0
+  groups = List.filled_by(rng.between(1, 3), _ => {
+    Group { size: rng.between(1, 4), tolerance: (1.0).ldexp(rng.between(-1074, 1020)) }
+  })
+
+  scales = groups.flat_map(group => List.filled(group.size, group.tolerance))
+  noise = rng.float() / 2.0
+  longest_wait = 1 << rng.below(57)
+  samples = List.filled_by(20, _ => {
+    time += 1 + rng.below(longest_wait)
+    values = scales.map(scale => {
+      if rng.chance(0.01) { any_value(edit rng) } else { scale * noise * rng.normal() }
+    })
+
+    Keyframe { time, values }
+  })
+
+  _ = check_track(samples, groups)
+}
+
+// A group is at its furthest when all of its values are at their limits at once.
+test "a group whose values are all just inside or outside their limits is reproduced" {
+  size = each(2, 3, 7, 1023)
+  tolerance = each(1e-290, 0.05, 1e30, F64.max_value())
+  (factor, dropped) = each((1.0 - 1e-10, 1), (1.0 + 1e-10, 0))
+  heights = [0.0, tolerance / F64(size).sqrt() * factor, 0.0]
+  samples = List.filled_by(3, time => Keyframe { time, values: List.filled(size, heights[time]) })
+  expect check_track(samples, [Group { size, tolerance }]) == dropped
 }
