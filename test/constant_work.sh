@@ -1,6 +1,6 @@
 #!/bin/sh
-# Checks that a reading takes the same work however long its stream has run. It counts the built
-# program's instructions, since a busy machine doesn't change those as it would a time.
+# Checks that a reading or a sample takes the same work however long its stream has run. It counts
+# the built program's instructions, since a busy machine doesn't change those as it would a time.
 set -eu
 
 if ! command -v valgrind > /dev/null; then
@@ -9,12 +9,11 @@ if ! command -v valgrind > /dev/null; then
 fi
 
 mkdir -p tmp
-stet build bench/main.stet -o tmp/bench
 
 # Prints how many instructions a run takes. Work that grows could otherwise go on for hours.
 instructions() {
   timeout 60 valgrind --quiet --tool=callgrind --callgrind-out-file=tmp/bench.counts \
-    tmp/bench "$@" > /dev/null || { echo "bench $* failed or took too long" >&2; exit 1; }
+    tmp/bench "$@" > /dev/null || { echo "$source $* failed or took too long" >&2; exit 1; }
   sed -n 's/^totals: //p' tmp/bench.counts
 }
 
@@ -30,20 +29,30 @@ at_most() {
   limit=$1
   shift
   found=$(per_reading "$@")
-  echo "bench $*: $found instructions a reading, and the limit is $limit"
+  echo "$source $*: $found instructions each, and the limit is $limit"
   [ "$found" -gt 0 ] && [ "$found" -le "$limit" ]
 }
 
-for shape in steady sawtooth overdue; do
-  short=$(per_reading $shape 1000 1 1)
-  same=$((short + short / 20))
+# Takes a benchmark's source, and the length of its longest run.
+check() {
+  source=$1
+  longest=$2
+  stet build "$source" -o tmp/bench
 
-  # Neither the number of readings matters, nor the time that they cover.
-  at_most $same $shape 30000 1 1
-  at_most $same $shape 3000000 1 1
-  at_most $same $shape 1000 1000000000000 1
+  for shape in steady sawtooth overdue; do
+    short=$(per_reading $shape 1000 1 1)
+    same=$((short + short / 20))
 
-  # The hash map's seed varies from run to run, and so does the cost of a lookup. But a search
-  # through this many channels would cost hundreds of times as much.
-  at_most $((short * 10)) $shape 100000 1 10000
-done
+    # Neither the number of readings matters, nor the time that they cover.
+    at_most $same $shape 30000 1 1
+    at_most $same $shape "$longest" 1 1
+    at_most $same $shape 1000 1000000000000 1
+
+    # The hash map's seed varies from run to run, and so does the cost of a lookup. But a search
+    # through this many names would cost far more than this.
+    at_most $((short * 10)) $shape 100000 1 10000
+  done
+}
+
+check bench/main.stet 3000000
+check bench/tracks.stet 200000
