@@ -164,9 +164,13 @@ internal fn Channel.is_overdue(self, now: Int) -> Bool {
 
 internal fn Channel.latest_time(self) -> Int? { (@held else @anchor)?.time }
 
-// Whether `add` would end the current segment if it were given `next`, which has to be later than
-// the latest reading. A track asks all of its channels before it changes any.
+// Whether `add` would end the current segment if it were given `next`. A track asks all of its
+// channels before it changes any.
 internal fn Channel.would_end_segment(self, next: Reading) -> Bool {
+  proved require @accepts(next.time, next.value)
+
+  claim result == (not @is_flushed() and not @can_reach(next))
+
   anchor = @anchor else return false
   held = @held else return false
   @is_overdue(next.time) or not @door.narrowed(anchor, held, @tolerance).admits(anchor, next)

@@ -1,5 +1,5 @@
 // Thins several values together, so that they're all kept at the same times.
-import ./channel as single { Channel }
+import ./channel as single { Channel, are_valid_settings }
 import ./door { Reading }
 
 const max_values = 1024
@@ -55,11 +55,33 @@ pub type Track {
   pub readonly max_silence: Int,
   // One for each value. When any of them has to end its segment, they all do.
   channels: List<Channel>,
+  // All that has gone in and come out. These are only for the claims, and take no memory.
+  pub readonly samples: ProofOnly<List<Keyframe>> = proof_only([]),
+  pub readonly keyframes: ProofOnly<List<Keyframe>> = proof_only([]),
 }
+  claim are_valid_track_settings(@groups, @max_silence)
+  claim 1 <= @channels.size == value_count(@groups)
+  claim every at in 0..@groups.size { is_shared_out(@channels, @groups, at) }
+  claim every sample in @samples { sample.values.size == @channels.size }
+  claim every keyframe in @keyframes { keyframe.values.size == @channels.size }
+
+  // Each channel's readings and points are one value of the samples and the keyframes. So all that
+  // a Channel claims of its points holds for the keyframes.
+  claim every i, channel in @channels {
+    channel.max_silence == @max_silence
+      and is_column(channel.readings, @samples, i)
+      and is_column(channel.points, @keyframes, i)
+  }
 
 // Makes a track whose dropped samples are within each group's tolerance of the lines between its
 // keyframes. `max_silence` means what it does for a channel.
 pub fn Track.new(groups: [Group], max_silence: Int) -> Track fails BadTrackSetting {
+  claim succeeds == are_valid_track_settings(groups, max_silence)
+  claim if fails BadTrackSetting(problem) { problem.is_true_of(groups, max_silence) }
+  claim if succeeds {
+    result.has_settings(groups, max_silence) and result.samples.size == 0
+  }
+
   if groups.is_empty() { fail :no_groups }
   if groups.find_where(group => group.size < 1) is some(at) { fail :size(at) }
   if groups.sum(group => i128(group.size)) > max_values { fail :too_many_values }
@@ -67,7 +89,14 @@ pub fn Track.new(groups: [Group], max_silence: Int) -> Track fails BadTrackSetti
   if max_silence < 0 { fail :max_silence }
 
   var channels = List<Channel>()
-  for group in groups {
+  for at, group in groups {
+    invariant channels.size == value_count(groups[..at])
+    invariant every done in 0..at { is_shared_out(channels, groups, done) }
+    invariant channels.size >= at
+    invariant every channel in channels {
+      channel.max_silence == max_silence and channel.readings.size == 0 and channel.points.size == 0
+    }
+
     channel = Channel.new(group.tolerance_per_value(), max_silence) catch _ {
       panic("the settings were checked")
     }
@@ -81,6 +110,14 @@ pub fn Track.new(groups: [Group], max_silence: Int) -> Track fails BadTrackSetti
 // Takes a sample, and returns a keyframe to keep if there is one. Apart from the very first, that's
 // the sample before this one, so store the keyframe's own time and values.
 pub fn Track.add(edit self, time: Int, values: [F64]) -> Keyframe? fails BadSample {
+  claim succeeds == (old self).accepts(time, values)
+  claim if fails BadSample(problem) { problem.is_true_of(old self, time, values) }
+  claim if fails { identical(self, old self) }
+  claim if succeeds { @follows(old self, Keyframe { time, values }, result) }
+  claim if succeeds {
+    identical(result, (old self).has_to_keep(Keyframe { time, values }))
+  }
+
   if values.size != @channels.size { fail :wrong_size(@channels.size) }
   if values.find_where(value => not value.is_finite()) is some(at) { fail :not_finite(at) }
   latest = @channels[0].latest_time()
@@ -95,33 +132,62 @@ pub fn Track.add(edit self, time: Int, values: [F64]) -> Keyframe? fails BadSamp
   }
 
   // No channel ends a segment here, since any that would have has just been flushed.
+  spec before = @channels
   for i, edit channel in @channels {
+    invariant @channels.size == before.size
+    invariant every j in i..before.size { identical(@channels[j], before[j]) }
+    invariant every j in 0..i {
+      @channels[j].follows(
+        before[j],
+        Reading { time, value: values[j] },
+        if latest is none { some(Reading { time, value: values[j] }) } else { none },
+      )
+    }
+
     _ = channel.add(time, values[i]) catch _ { panic("the sample was checked") }
   }
 
+  @samples = proof_only(@samples + [Keyframe { time, values }])
+  @keyframes = proof_only(if latest is none { @samples } else { @keyframes })
   keyframe
 }
 
 // Returns the latest sample as a keyframe, unless it's one already. The track carries on from it.
 pub fn Track.flush(edit self) -> Keyframe? {
+  claim @is_flush_of(old self, result)
+
   time = try @channels[0].latest_time()
   var values = List<F64>()
-  for edit channel in @channels {
+  for i, edit channel in @channels {
+    invariant @channels.size == (old @channels).size and values.size == i
+    invariant i == 0 or not (old self).is_flushed()
+    invariant every j in i..@channels.size { identical(@channels[j], old @channels[j]) }
+    invariant every j in 0..i {
+      @channels[j].is_flush_of(old @channels[j], Reading { time, value: values[j] })
+    }
+
     // The channels are in step, so only the first can find that there's nothing to flush.
     point = try channel.flush()
     values.push(point.value)
   }
 
+  @keyframes = proof_only(@keyframes + [Keyframe { time, values }])
   Keyframe { time, values }
 }
 
 // Flushes only if the silent interval has run out, so that a track that has stopped doesn't hold
 // its last sample forever.
 pub fn Track.flush_overdue(edit self, now: Int) -> Keyframe? {
+  claim @is_overdue_flush_of(old self, now, result)
+
   if @channels[0].is_overdue(now) { @flush() } else { none }
 }
 
 fn Track.would_end_segment(self, time: Int, values: [F64]) -> Bool {
+  proved require @accepts(time, values)
+
+  claim result == (not @is_flushed() and not @can_reach(time, values))
+
   for i, channel in @channels {
     if channel.would_end_segment(Reading { time, value: values[i] }) { return true }
   }
@@ -134,4 +200,136 @@ fn Group.has_valid_tolerance(self) -> Bool { @tolerance.is_finite() and @toleran
 
 // If each value is off by no more than this, the group's distance is within its tolerance. Testing
 // the distance itself would take memory for every skipped sample.
-fn Group.tolerance_per_value(self) -> F64 { @tolerance / F64(@size).sqrt() }
+fn Group.tolerance_per_value(self) -> F64 {
+  claim if @size >= 1 and are_valid_settings(@tolerance, 0) { are_valid_settings(result, 0) }
+
+  prove if @size >= 1 { 1.0 <= F64(@size).sqrt() <= 1e10 }
+  @tolerance / F64(@size).sqrt()
+}
+
+// The claims above are written in terms of these definitions, which are never compiled.
+
+pub spec fn value_count(groups: [Group]) -> Int { groups.sum(group => group.size) }
+
+// The index of the first value of the group at index `at`.
+pub spec fn first_value(groups: [Group], at: Int) -> Int {
+  require 0 <= at <= groups.size
+
+  value_count(groups[..at])
+}
+
+// Whether each value of the group at index `at` has a channel, with the group's tolerance divided
+// by the square root of its size.
+spec fn is_shared_out(channels: [Channel], groups: [Group], at: Int) -> Bool {
+  group = groups.get(at) else return false
+  first = first_value(groups, at)
+  0 <= first and first + group.size <= channels.size and every i in first..first + group.size {
+    channels[i].tolerance == group.tolerance / F64(group.size).sqrt()
+  }
+}
+
+pub spec fn are_valid_track_settings(groups: [Group], max_silence: Int) -> Bool {
+  groups.size > 0 and value_count(groups) <= 1024 and every group in groups {
+    group.size >= 1 and are_valid_settings(group.tolerance, max_silence)
+  }
+}
+
+// Whether this names a setting that really is bad.
+pub spec fn BadTrackSetting.is_true_of(self, groups: [Group], max_silence: Int) -> Bool {
+  match self {
+    :no_groups => groups.size == 0
+    :size(at) => groups.get(at) is some(group) and group.size < 1
+    :too_many_values => value_count(groups) > 1024
+    :tolerance(at) => groups.get(at) is some(group) and not are_valid_settings(group.tolerance, 0)
+    :max_silence => max_silence < 0
+  }
+}
+
+// Whether this is the first thing that's wrong with a sample.
+pub spec fn BadSample.is_true_of(self, track: Track, time: Int, values: [F64]) -> Bool {
+  match self {
+    :wrong_size(size) => size == track.size() and values.size != size
+    :not_finite(at) => {
+      values.size == track.size()
+        and 0 <= at < values.size
+        and not values[at].is_finite()
+        and every i in 0..at { values[i].is_finite() }
+    }
+    :not_later(latest) => {
+      track.is_well_formed(values) and time <= latest and track.samples.last()?.time == latest
+    }
+  }
+}
+
+// Whether `readings` are the value at index `i` of each of the samples.
+pub spec fn is_column(readings: [Reading], samples: [Keyframe], i: Int) -> Bool {
+  readings.size == samples.size and every at in 0..samples.size {
+    0 <= i < samples[at].values.size
+      and readings[at].time == samples[at].time
+      and identical(readings[at].value, samples[at].values[i])
+  }
+}
+
+pub spec fn Track.size(self) -> Int { @channels.size }
+
+pub spec fn Track.has_settings(self, groups: [Group], max_silence: Int) -> Bool {
+  identical(@groups, groups) and @max_silence == max_silence
+}
+
+spec fn Track.is_well_formed(self, values: [F64]) -> Bool {
+  values.size == @size() and every value in values { value.is_finite() }
+}
+
+pub spec fn Track.accepts(self, time: Int, values: [F64]) -> Bool {
+  @is_well_formed(values) and every sample in @samples { sample.time < time }
+}
+
+// Whether each value's segment could go on to this sample.
+pub spec fn Track.can_reach(self, time: Int, values: [F64]) -> Bool {
+  values.size == @size()
+    and every i, channel in @channels { channel.can_reach(Reading { time, value: values[i] }) }
+}
+
+// The sample that can't be dropped once `next` has come, if any. Either it's the very first, or
+// it's the last one that its segment can reach.
+pub spec fn Track.has_to_keep(self, next: Keyframe) -> Keyframe? {
+  if @samples.size == 0 { return next }
+  if @can_reach(next.time, next.values) { none } else { @held_back() }
+}
+
+// Whether this is the track `before`, after a call that was given `sample` and returned `keyframe`.
+pub spec fn Track.follows(self, before: Track, sample: Keyframe?, keyframe: Keyframe?) -> Bool {
+  @has_settings(before.groups, before.max_silence)
+    and @size() == before.size()
+    and identical(@samples, with_latest(before.samples, sample))
+    and identical(@keyframes, with_latest(before.keyframes, keyframe))
+}
+
+pub spec fn with_latest(history: [Keyframe], latest: Keyframe?) -> [Keyframe] {
+  if latest is some(sample) { history + [sample] } else { history }
+}
+
+pub spec fn Track.is_flushed(self) -> Bool { @keyframes.last()?.time == @samples.last()?.time }
+
+// The latest sample, unless it's a keyframe already.
+pub spec fn Track.held_back(self) -> Keyframe? {
+  if @is_flushed() { none } else { @samples.last() }
+}
+
+pub spec fn Track.is_overdue_at(self, now: Int) -> Bool {
+  @keyframes.last() is some(latest) and now - latest.time > @max_silence
+}
+
+// Whether this is the track `before`, after a flush that returned `keyframe`.
+pub spec fn Track.is_flush_of(self, before: Track, keyframe: Keyframe?) -> Bool {
+  identical(keyframe, before.held_back()) and @follows(before, none, keyframe) and @is_flushed()
+}
+
+// The same, if its silent interval had run out at `now`. Otherwise nothing may have happened.
+pub spec fn Track.is_overdue_flush_of(self, before: Track, now: Int, keyframe: Keyframe?) -> Bool {
+  if before.is_overdue_at(now) {
+    @is_flush_of(before, keyframe)
+  } else {
+    keyframe is none and identical(self, before)
+  }
+}

@@ -1,6 +1,8 @@
 // Keeps tracks by name. They're apart from a Thinner's channels, whose `flush_all` and
 // `flush_overdue` have no way to return a keyframe.
-import ./track as joint { BadSample, BadTrackSetting, Group, Keyframe, Track }
+import ./track as joint {
+  BadSample, BadTrackSetting, Group, Keyframe, Track, are_valid_track_settings,
+}
 
 // Why a track's name was refused.
 pub type BadTrackName = not_open | already_open
@@ -17,11 +19,30 @@ BadTrackName is Shown {
 // Any number of named tracks, each with its own settings and its own time.
 pub type TrackThinner { tracks: Map<Text, Track> }
 
-pub fn TrackThinner.new() -> TrackThinner { TrackThinner { tracks: Map() } }
+pub fn TrackThinner.new() -> TrackThinner {
+  claim result.tracks.is_empty()
+
+  TrackThinner { tracks: Map() }
+}
 
 // Starts a track, with the settings that `Track.new` describes. They last until it's closed.
 pub fn TrackThinner.open(edit self, name: Str, groups: [Group], max_silence: Int)
     fails BadTrackName | BadTrackSetting {
+  claim if (old @tracks).has(name) {
+    fails BadTrackName.already_open
+  } else if are_valid_track_settings(groups, max_silence) {
+    succeeds
+  } else {
+    fails BadTrackSetting(problem) and problem.is_true_of(groups, max_silence)
+  }
+
+  claim if fails { identical(self, old self) }
+  claim if succeeds {
+    @tracks[name].has_settings(groups, max_silence) and @tracks[name].samples.size == 0
+  }
+
+  claim @only_changed(name, old self)
+
   // Replacing a track would lose the sample that it holds.
   if @tracks.has(name) { fail BadTrackName.already_open }
   @tracks[name] = Track.new(groups, max_silence)
@@ -31,20 +52,49 @@ pub fn TrackThinner.open(edit self, name: Str, groups: [Group], max_silence: Int
 // the track's sample before this one, so store the keyframe's own time and values.
 pub fn TrackThinner.add(edit self, name: Str, time: Int, values: [F64]) -> Keyframe?
     fails BadTrackName | BadSample {
+  claim succeeds == ((old @tracks).get(name) is some(before) and before.accepts(time, values))
+  claim (fails BadTrackName.not_open) == not (old @tracks).has(name)
+  claim never fails BadTrackName.already_open
+  claim if fails BadSample(problem) { problem.is_true_of(old @tracks[name], time, values) }
+  claim if fails { identical(self, old self) }
+  claim if succeeds {
+    @tracks[name].follows(old @tracks[name], Keyframe { time, values }, result)
+      and identical(result, (old @tracks[name]).has_to_keep(Keyframe { time, values }))
+  }
+
+  claim @only_changed(name, old self)
+
   edit track = @tracks.get(name) else fail BadTrackName.not_open
   track.add(time, values)
 }
 
 // Returns a track's latest sample as a keyframe, unless it's one already. The track stays open.
 pub fn TrackThinner.flush(edit self, name: Str) -> Keyframe? fails BadTrackName {
+  claim succeeds == (old @tracks).has(name)
+  claim if fails { identical(self, old self) }
+  claim if succeeds { @tracks[name].is_flush_of(old @tracks[name], result) }
+  claim @only_changed(name, old self)
+
   edit track = @tracks.get(name) else fail :not_open
   track.flush()
 }
 
 // Flushes every track, and returns each keyframe with its track's name.
 pub fn TrackThinner.flush_all(edit self) -> List<(Text, Keyframe)> {
+  claim @has_same_names(old self) and (old self).could_return(result)
+  claim every name, track in @tracks {
+    track.is_flush_of(old @tracks[name], keyframe_named(result, name))
+  }
+
   var keyframes = List<(Text, Keyframe)>()
   for name, edit track in @tracks {
+    invariant every (listed, _) in keyframes { not _rest.has(listed) }
+    invariant every done, after in @tracks {
+      if not _rest.has(done) {
+        after.is_flush_of(old @tracks[done], keyframe_named(keyframes, done))
+      }
+    }
+
     if track.flush() is some(keyframe) { keyframes.push((name, keyframe)) }
   }
 
@@ -53,8 +103,20 @@ pub fn TrackThinner.flush_all(edit self) -> List<(Text, Keyframe)> {
 
 // Flushes each track whose latest keyframe is more than its silent interval before `now`.
 pub fn TrackThinner.flush_overdue(edit self, now: Int) -> List<(Text, Keyframe)> {
+  claim @has_same_names(old self) and (old self).could_return(result)
+  claim every name, track in @tracks {
+    track.is_overdue_flush_of(old @tracks[name], now, keyframe_named(result, name))
+  }
+
   var keyframes = List<(Text, Keyframe)>()
   for name, edit track in @tracks {
+    invariant every (listed, _) in keyframes { not _rest.has(listed) }
+    invariant every done, after in @tracks {
+      if not _rest.has(done) {
+        after.is_overdue_flush_of(old @tracks[done], now, keyframe_named(keyframes, done))
+      }
+    }
+
     if track.flush_overdue(now) is some(keyframe) { keyframes.push((name, keyframe)) }
   }
 
@@ -63,6 +125,35 @@ pub fn TrackThinner.flush_overdue(edit self, now: Int) -> List<(Text, Keyframe)>
 
 // Flushes a track and forgets it, which frees its name.
 pub fn TrackThinner.close(edit self, name: Str) -> Keyframe? fails BadTrackName {
+  claim succeeds == (old @tracks).has(name)
+  claim if fails { identical(self, old self) }
+  claim if succeeds { identical(result, (old @tracks[name]).held_back()) }
+  claim not @tracks.has(name) and @only_changed(name, old self)
+
   var track = @tracks.swap_remove(name) else fail :not_open
   track.flush()
+}
+
+// Whether every track but the one called `name` is just as it was in `before`.
+spec fn TrackThinner.only_changed(self, name: Str, before: TrackThinner) -> Bool {
+  every other: Text {
+    other == name or identical(@tracks.get(other), before.tracks.get(other))
+  }
+}
+
+spec fn TrackThinner.has_same_names(self, before: TrackThinner) -> Bool {
+  every name: Text { @tracks.has(name) == before.tracks.has(name) }
+}
+
+// Whether each of the keyframes names an open track, and no two name the same one.
+spec fn TrackThinner.could_return(self, keyframes: [(Text, Keyframe)]) -> Bool {
+  every later in 0..keyframes.size {
+    @tracks.has(keyframes[later].0)
+      and every earlier in 0..later { keyframes[earlier].0 != keyframes[later].0 }
+  }
+}
+
+// The keyframe that's listed for the track called `name`, if any is.
+spec fn keyframe_named(keyframes: [(Text, Keyframe)], name: Str) -> Keyframe? {
+  keyframes[try keyframes.find_where(pair => pair.0 == name)].1
 }
