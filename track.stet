@@ -65,6 +65,22 @@ pub type Track {
   claim every sample in @samples { sample.values.size == @channels.size }
   claim every keyframe in @keyframes { keyframe.values.size == @channels.size }
 
+  // Keyframes are whole samples. They come once each and in order, and start with the first sample.
+  claim every keyframe in @keyframes {
+    any sample in @samples { identical(keyframe, sample) }
+  }
+  claim are_in_order(@keyframes) and are_in_order(@samples)
+  claim identical(@keyframes.first(), @samples.first())
+
+  // Two keyframes with a sample between them are within the silent interval of each other.
+  claim every next in 1..@keyframes.size {
+    every sample in @samples {
+      if @keyframes[next - 1].time < sample.time < @keyframes[next].time {
+        @keyframes[next].time - @keyframes[next - 1].time <= @max_silence
+      }
+    }
+  }
+
   // Each channel's readings and points are one value of the samples and the keyframes. So all that
   // a Channel claims of its points holds for the keyframes.
   claim every i, channel in @channels {
@@ -258,6 +274,12 @@ pub spec fn BadSample.is_true_of(self, track: Track, time: Int, values: [F64]) -
     :not_later(latest) => {
       track.is_well_formed(values) and time <= latest and track.samples.last()?.time == latest
     }
+  }
+}
+
+pub spec fn are_in_order(samples: [Keyframe]) -> Bool {
+  every later in 0..samples.size {
+    every earlier in 0..later { samples[earlier].time < samples[later].time }
   }
 }
 
