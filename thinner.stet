@@ -7,7 +7,7 @@ must not panic
 
 import ./channel as single { are_valid_settings, is_in_order }
 import ./door { is_span, line_at }
-import ./track as joint
+import ./track as joint { are_in_order }
 import ./track_thinner
 
 pub type Reading = door.Reading
@@ -225,6 +225,25 @@ pub fn interpolate(points: [Reading], time: Int) -> F64? {
 // in order of time. It's none before the first, after the last, and between two that have different
 // numbers of values.
 pub fn interpolate_track(keyframes: [Keyframe], time: Int) -> List<F64>? {
+  claim if keyframes.all(keyframe => keyframe.time < time)
+      or keyframes.all(keyframe => keyframe.time > time) {
+    result is none
+  }
+
+  claim if are_in_order(keyframes) {
+    every keyframe in keyframes {
+      if keyframe.time == time { identical(result, some(keyframe.values)) }
+    }
+  }
+
+  claim if are_in_order(keyframes) {
+    every at in 1..keyframes.size {
+      if keyframes[at - 1].time < time < keyframes[at].time {
+        is_read_between(result, keyframes[at - 1], keyframes[at], time)
+      }
+    }
+  }
+
   next = keyframes.partition_point(keyframe => keyframe.time < time)
   end = try keyframes.get(next)
   if end.time == time { return end.values }
@@ -254,4 +273,14 @@ fn value_between(start: Reading, end: Reading, time: Int) -> F64 {
 spec fn is_on_line(value: F64, start: Reading, end: Reading, time: Int) -> Bool {
   if not is_span(start.time, end.time) or not is_span(start.time, time) { return true }
   if line_at(start, end, time).is_finite() { value == line_at(start, end, time) }
+}
+
+// Whether `found` has each value that a channel's points would give between two keyframes.
+spec fn is_read_between(found: List<F64>?, start: Keyframe, end: Keyframe, time: Int) -> Bool {
+  require start.time < time < end.time
+
+  if start.values.size != end.values.size { return found is none }
+  found is some(values) and values.size == end.values.size and every i, value in values {
+    identical(value, value_between(start.reading(i), end.reading(i), time))
+  }
 }
