@@ -1,13 +1,21 @@
-// The package's main promises: its points reproduce the readings, and none is wasted. This file is
-// only here for its proofs.
+// The package's main promises: its points and keyframes reproduce what it was given, and none is
+// wasted. This file is only here for its proofs.
+
+part proofs/distance
+
 import ./channel as single { appended }
 import ./door {
   clear_line_is_admitted, is_in_proved_range, line_at, line_clearly_fits, line_fits, slope_between,
   slope_fits, slope_is_in_range,
 }
-import ./thinner { Channel, Reading, Thinner, interpolate, point_named }
+import ./thinner {
+  Channel, Group, Keyframe, Reading, Thinner, Track, TrackThinner, interpolate, interpolate_track,
+  point_named,
+}
+import ./track as joint { are_in_order, first_value, with_latest }
+import ./track_thinner { keyframe_named }
 
-// The ways for a user to get a channel's last point.
+// The ways for a user to get a channel's last point, or a track's last keyframe.
 pub type Ending = flush | flush_all | flush_overdue(Int) | close
 
 // Take a user who has stored the points that a channel has returned so far. However they end it,
@@ -126,4 +134,134 @@ pub fn overdue_flush_makes_no_extra_point(
   _ = watched.flush_overdue(now)
   _ = watched.add(next.time, next.value)
   _ = left_alone.add(next.time, next.value)
+}
+
+// Take a user who has stored the keyframes that a track has returned so far. However they end it,
+// they then have keyframes that reproduce each group of each sample that it ever accepted.
+pub fn ending_reproduces_samples(
+  edit objects: TrackThinner,
+  name: Str,
+  ending: Ending,
+  edit stored: List<Keyframe>,
+) {
+  proved require objects.is_open(name) and identical(stored, objects.track(name).keyframes)
+  proved require if ending is :flush_overdue(now) { objects.track(name).is_overdue_at(now) }
+
+  spec track = (old objects).track(name)
+
+  claim succeeds and every sample in track.samples {
+    every group in 0..track.groups.size { is_group_reproduced(stored, sample, track.groups, group) }
+  }
+
+  last = match ending {
+    :flush => objects.flush(name)
+    :flush_all => find_keyframe(objects.flush_all(), name)
+    :flush_overdue(now) => find_keyframe(objects.flush_overdue(now), name)
+    :close => objects.close(name)
+  }
+
+  if last is some(keyframe) { stored.push(keyframe) }
+  prove every at, sample in track.samples {
+    every group in 0..track.groups.size { is_group_reproduced(stored, sample, track.groups, group) }
+  } by {
+    keyframes_reproduce_samples(track, stored, at)
+  }
+}
+
+fn find_keyframe(keyframes: [(Text, Keyframe)], name: Str) -> Keyframe? {
+  claim identical(result, keyframe_named(keyframes, name))
+
+  keyframes[try keyframes.find_where(pair => pair.0 == name)].1
+}
+
+// Whether `interpolate_track` gives back the sample's group at index `at`: exactly if the sample is
+// a keyframe, and otherwise within the group's tolerance by distance, up to rounding. That's
+// relative to any `scale` that covers the group's values in the sample and the keyframe before it.
+spec fn is_group_reproduced(
+  keyframes: [Keyframe],
+  sample: Keyframe,
+  groups: [Group],
+  at: Int,
+) -> Bool {
+  found = interpolate_track(keyframes, sample.time) else return false
+  next = keyframes.find_where(keyframe => keyframe.time >= sample.time) else return false
+  if keyframes[next].time == sample.time { return identical(found, sample.values) }
+  start = keyframes.get(next - 1) else return false
+  group = groups.get(at) else return false
+  from = first_value(groups, at)
+  to = from + group.size
+  0 <= from <= to
+    and to <= found.size
+    and found.size == sample.values.size == start.values.size
+    and every scale: F64 {
+      if is_scale_of(scale, start, sample, from, to) and group.tolerance <= 1e25 {
+        distance(found, sample.values, from, to)
+          <= group.tolerance + (2e-11 * (group.tolerance + scale) + 1e-26)
+      }
+    }
+}
+
+// The prover follows rounding only while the squares are far from overflowing.
+spec fn is_scale_of(scale: F64, start: Keyframe, sample: Keyframe, from: Int, to: Int) -> Bool {
+  require 0 <= from, to <= start.values.size, to <= sample.values.size
+
+  0.0 <= scale <= 1e25 and every i in from..to {
+    start.values[i].abs() <= scale and sample.values[i].abs() <= scale
+  }
+}
+
+// The distance between the values in `from..to` of each list.
+spec fn distance(found: [F64], recorded: [F64], from: Int, to: Int) -> F64 {
+  require 0 <= from <= to, to <= found.size, to <= recorded.size
+
+  squared_misses(found, recorded, from, to).sqrt()
+}
+
+spec fn squared_misses(found: [F64], recorded: [F64], from: Int, to: Int) -> F64 {
+  require 0 <= from <= to, to <= found.size, to <= recorded.size
+
+  if from == to { return 0.0 }
+  miss = found[to - 1] - recorded[to - 1]
+  squared_misses(found, recorded, from, to - 1) + miss * miss
+}
+
+// A track's keyframes, with any sample that it holds back, reproduce each sample that it ever
+// accepted. `at` picks the sample.
+pub proof fn keyframes_reproduce_samples(track: Track, keyframes: [Keyframe], at: Int) {
+  require identical(keyframes, with_latest(track.keyframes, track.held_back()))
+  require 0 <= at < track.samples.size
+
+  spec sample = track.samples[at]
+
+  claim every group in 0..track.groups.size {
+    is_group_reproduced(keyframes, sample, track.groups, group)
+  }
+
+  prove are_in_order(keyframes)
+  prove keyframes[keyframes.size - 1].time >= sample.time
+  next = keyframes.find_where(keyframe => keyframe.time >= sample.time) else return
+  if keyframes[next].time == sample.time {
+    prove identical(keyframes[next], sample)
+    return
+  }
+
+  prove next >= 1
+  start = keyframes[next - 1]
+  end = keyframes[next]
+  prove start.time < sample.time < end.time
+  prove start.values.size == end.values.size == sample.values.size == track.size()
+  prove interpolate_track(keyframes, sample.time) is not none
+  found = interpolate_track(keyframes, sample.time) else return
+  prove found.size == track.size()
+  prove every i in 0..track.size() {
+    is_value_reproduced(found[i], start.reading(i), sample.reading(i), track.channel(i).tolerance)
+  } by {
+    value_is_reproduced(track, keyframes, at, next, i)
+  }
+
+  prove every group in 0..track.groups.size {
+    is_group_reproduced(keyframes, sample, track.groups, group)
+  } by {
+    group_is_reproduced(track, found, start, sample, group)
+  }
 }

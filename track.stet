@@ -294,6 +294,12 @@ pub spec fn is_column(readings: [Reading], samples: [Keyframe], i: Int) -> Bool 
 
 pub spec fn Track.size(self) -> Int { @channels.size }
 
+pub spec fn Track.channel(self, i: Int) -> Channel {
+  require 0 <= i < @size()
+
+  @channels[i]
+}
+
 pub spec fn Track.has_settings(self, groups: [Group], max_silence: Int) -> Bool {
   identical(@groups, groups) and @max_silence == max_silence
 }

@@ -134,6 +134,15 @@ pub fn TrackThinner.close(edit self, name: Str) -> Keyframe? fails BadTrackName 
   track.flush()
 }
 
+// These two let a claim in another module speak of a track by its name.
+pub spec fn TrackThinner.is_open(self, name: Str) -> Bool { @tracks.has(name) }
+
+pub spec fn TrackThinner.track(self, name: Str) -> Track {
+  require @is_open(name)
+
+  @tracks[name]
+}
+
 // Whether every track but the one called `name` is just as it was in `before`.
 spec fn TrackThinner.only_changed(self, name: Str, before: TrackThinner) -> Bool {
   every other: Text {
@@ -154,6 +163,6 @@ spec fn TrackThinner.could_return(self, keyframes: [(Text, Keyframe)]) -> Bool {
 }
 
 // The keyframe that's listed for the track called `name`, if any is.
-spec fn keyframe_named(keyframes: [(Text, Keyframe)], name: Str) -> Keyframe? {
+pub spec fn keyframe_named(keyframes: [(Text, Keyframe)], name: Str) -> Keyframe? {
   keyframes[try keyframes.find_where(pair => pair.0 == name)].1
 }
