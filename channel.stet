@@ -101,6 +101,8 @@ pub fn Channel.add(edit self, time: Int, value: F64) -> Reading? fails BadReadin
     (old self).has_to_keep(point, Reading { time, value })
   }
 
+  claim if succeeds and (old self).would_end_segment(Reading { time, value }) { result is not none }
+
   claim never allocates
 
   if not value.is_finite() { fail :not_finite }

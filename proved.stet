@@ -12,7 +12,7 @@ import ./thinner {
   Channel, Group, Keyframe, Reading, Thinner, Track, TrackThinner, interpolate, interpolate_track,
   point_named,
 }
-import ./track as joint { are_in_order, first_value, with_latest }
+import ./track as joint { are_in_order, first_value, is_column, with_latest }
 import ./track_thinner { keyframe_named }
 
 // The ways for a user to get a channel's last point, or a track's last keyframe.
@@ -264,4 +264,65 @@ pub proof fn keyframes_reproduce_samples(track: Track, keyframes: [Keyframe], at
   } by {
     group_is_reproduced(track, found, start, sample, group)
   }
+}
+
+// A track of one value keeps what a channel with its settings keeps. If the two have been given and
+// have returned the same so far, that's still so after another reading, and after a flush.
+pub fn single_value_track_matches_channel(
+  edit track: Track,
+  edit channel: Channel,
+  next: Reading?,
+) {
+  proved require is_twin(track, channel)
+  proved require if next is some(reading) { channel.accepts(reading.time, reading.value) }
+
+  claim succeeds and is_twin(track, channel)
+
+  if next is some(reading) {
+    proof twins_reach_alike(track, channel, reading)
+    prove track.is_flushed() == channel.is_flushed()
+    prove channel.would_end_segment(reading)
+      == (not channel.is_flushed() and not channel.can_reach(reading))
+    keyframe = track.add(reading.time, [reading.value])
+    point = channel.add(reading.time, reading.value)
+    prove (keyframe is none) == (point is none)
+    prove if keyframe is some(kept) and point is some(same) { identical(kept.reading(0), same) }
+  } else {
+    _ = track.flush()
+    _ = channel.flush()
+  }
+}
+
+spec fn is_twin(track: Track, channel: Channel) -> Bool {
+  track.groups is [group]
+    and group.size == 1
+    and channel.has_settings(group.tolerance, track.max_silence)
+    and is_column(channel.readings, track.samples, 0)
+    and is_column(channel.points, track.keyframes, 0)
+}
+
+proof fn twins_reach_alike(track: Track, channel: Channel, next: Reading) {
+  require is_twin(track, channel)
+
+  claim track.size() == 1
+  claim track.can_reach(next.time, [next.value]) == channel.can_reach(next)
+
+  prove track.size() == 1
+
+  own = track.channel(0)
+  prove identical(own.tolerance, channel.tolerance / F64(1).sqrt())
+  dividing_by_one(channel.tolerance)
+  prove identical(own.tolerance, channel.tolerance)
+  prove identical(own.readings, channel.readings)
+  prove identical(own.points, channel.points)
+  prove own.can_reach(next) == channel.can_reach(next)
+}
+
+proof fn dividing_by_one(tolerance: F64) {
+  require tolerance.is_finite(), tolerance >= 0.0
+
+  claim identical(tolerance / F64(1).sqrt(), tolerance)
+
+  prove identical(F64(1).sqrt(), 1.0)
+  prove identical(tolerance / 1.0, tolerance)
 }

@@ -240,7 +240,7 @@ spec fn is_shared_out(channels: [Channel], groups: [Group], at: Int) -> Bool {
   group = groups.get(at) else return false
   first = first_value(groups, at)
   0 <= first and first + group.size <= channels.size and every i in first..first + group.size {
-    channels[i].tolerance == group.tolerance / F64(group.size).sqrt()
+    identical(channels[i].tolerance, group.tolerance / F64(group.size).sqrt())
   }
 }
 
