@@ -1,5 +1,5 @@
 # thinner
-Thins streams of timestamped readings by the swinging-door method. You pass in readings one at a time, and it returns the ones worth keeping, called *points*. Straight lines between the points reproduce every dropped reading within your tolerance. Each channel takes constant memory, and each reading constant work.
+Thins streams of timestamped readings by the swinging-door method. You pass in readings one at a time, and it returns the ones worth keeping, called *points*. Straight lines between the points reproduce every dropped reading within your tolerance. Each channel takes constant memory, and each reading constant work. To thin several values together, such as a position's x, y and z, use a [track](#tracks).
 
 Add it to a program with `stet add DIR local/thinner`, where DIR is this folder.
 
@@ -35,11 +35,62 @@ A time is an Int in any unit that you like, such as seconds, frames or `Clock.no
 
 `add` fails with `BadReading` if the value isn't finite or the time isn't after the channel's latest, and you can carry on with the next reading. `open` fails with `BadSetting` if a setting is negative or isn't finite. A name that isn't open, or that's opened twice, is a `BadName`.
 
-Give `flush_overdue` a `now` by the readings' own clock. If readings arrive late, subtract their delay, or it makes extra points: with a delay beyond `max_silence`, it can keep every reading.
+You pass both the readings' times and the present time, so give `flush_overdue` a `now` by the readings' own clock. If readings arrive late, subtract their delay, or it makes extra points: with a delay beyond `max_silence`, it can keep every reading.
 
 `interpolate(points, time)` reads a value back from one channel's points. They have to be in order of time, which it doesn't check. If you'd rather keep a channel inside each of a game's objects than give it a name, use `Channel.new(tolerance, max_silence)`, which has `add`, `flush` and `flush_overdue`.
 
 demo/main.stet logs a day in a greenhouse, with three sensors and a loose wire.
+
+## Choosing a tolerance
+Floats round, by an amount that's relative to a reading and the point before it. For channels and tracks alike:
+- **A tolerance of 0 isn't lossless.** Of (0, 0), (49, 1) and (98, 2), the middle one is dropped, and comes back as 0.9999999999999999.
+- **A tolerance that equals a sensor's step should be set a little higher.** In floats, 20.1 - 20.0 is just over 0.1, so flicker between those two at a tolerance of 0.1 kept 497 of 1,000 readings. At 0.11, only the ends are kept.
+
+## Tracks
+A track thins several values together. A *sample* is a time and all of the track's values, and the samples worth keeping are called *keyframes*. The values come in groups, each with a size and its own tolerance, which limits the straight-line distance between what was recorded and what's read back.
+
+```stet
+import local/thinner { Group, Keyframe, Track, interpolate_track }
+
+type Ship { track: Track, replay: List<Keyframe> = [] }
+
+fn Ship.record(edit self, frame: Int, x: F64, y: F64, z: F64, speed: F64) {
+  if @track.add(frame, [x, y, z, speed]) is some(keyframe) { @replay.push(keyframe) }
+}
+
+fn main() {
+  // A position of 3 values within 0.05, and then a speed of 1 value within 2.
+  groups = [Group { size: 3, tolerance: 0.05 }, Group { size: 1, tolerance: 2.0 }]
+  var ship = Ship { track: Track.new(groups, max_silence: 600) }
+
+  // The ship flies along x for 60 frames, and then climbs.
+  for frame in 0..=120 {
+    ship.record(frame, F64(min(frame, 60)), F64(max(frame - 60, 0)), 5.0, 60.0)
+  }
+
+  // The latest sample is held back, so end with a flush.
+  if ship.track.flush() is some(keyframe) { ship.replay.push(keyframe) }
+
+  Console.print("{ship.replay.map(keyframe => keyframe.time)}")  // [0, 60, 120]
+  if interpolate_track(ship.replay, 90) is some(values) {
+    Console.print("{values}")  // [60, 30, 5, 60]
+  }
+}
+```
+
+A Track has `add(time, values)`, `flush()` and `flush_overdue(now)`, which act as a channel's do. To name your tracks, use `TrackThinner.new()`. It has a Thinner's six calls, with `open(name, groups, max_silence)` and `add(name, time, values)`, and returns keyframes in place of points. Its names are apart from any Thinner's.
+
+| Failure | Its cases |
+|-|-|
+| `BadTrackSetting` | `no_groups`, `size(group)` for a size below 1, `too_many_values` for more than 1,024 in all, and `tolerance(group)` or `max_silence` for one that a channel would refuse. |
+| `BadSample` | The first that applies of `wrong_size(expected)`, `not_finite(value)` and `not_later(latest)`. Nothing changes, so you can carry on with the next sample. |
+| `BadTrackName` | `not_open` or `already_open`. |
+
+There `group` and `value` are indexes, from 0, of the first that's wrong.
+
+`interpolate_track(keyframes, time)` reads all the values back, each as `interpolate` would. It gives none before the first keyframe, after the last, and between two with different numbers of values. The keyframes have to be in order of time, which it doesn't check.
+
+A track holds each value to its group's tolerance divided by the square root of the group's size, and ends a segment when any value needs it to. That keeps the distance within the tolerance without remembering the skipped samples, though it can keep a sample that the distance alone wouldn't. So it's that part of the tolerance that should be a little above a sensor's step.
 
 ## What's proved
 For any sequence of calls on a Channel or a Thinner:
@@ -55,7 +106,21 @@ For any sequence of calls on a Channel or a Thinner:
 - Adding a reading always ends and allocates nothing, and nor do a Channel's flushes, so its memory never grows.
 - No call panics.
 
+For any sequence of calls on a Track or a TrackThinner:
+- After `flush`, `flush_all`, `close`, or a `flush_overdue` that finds the track overdue, `interpolate_track` on the keyframes that were returned gives every group of every accepted sample back within its tolerance by distance, plus rounding. That's at most 1e-26, plus 2e-11 of the tolerance and of the group's largest value in the sample and the keyframe before it. It's proved where those are up to 1e25, whatever else is in the track.
+- Keyframes are whole samples, exactly as given, and come once each and in order. After a flush they include the first sample and the last. Two in a row are more than `max_silence` apart only if no sample came between them.
+- Apart from a track's first sample, `add` returns a keyframe exactly when one is held back and some value's segment can't go on. That's by a channel's rule, with slopes worked out in floats, for the group's tolerance divided by the square root of its size.
+- A track of one value returns what a channel with the same settings does, given the same readings and calls of `flush`.
+- A sample is refused exactly when it has the wrong number of values, has one that isn't finite, doesn't advance its track's time or names no open track. The reason is the first that applies. Opening is refused exactly when the name is taken or a setting is bad, with a true reason. A refusal changes nothing.
+- Every flush, and `close`, returns the sample that the track held back. `flush_all` and `flush_overdue` list each once, under its name, and `flush_overdue` leaves a track alone unless it's overdue. Opening, adding to, flushing or closing one track leaves the others as they were.
+- Given keyframes in order, `interpolate_track` gives each keyframe's own values at its time, and between two it works each value out by the function that `interpolate` uses. It gives none outside them, and between two with different numbers of values.
+- `Track.add` takes at most 10 steps for each value, and 10 more, where a step is roughly one pass of a loop. A track always holds exactly one fixed-size channel for each value, so its memory never grows.
+- No call panics.
+
 ## What's only tested
 - The tolerance for values beyond 1e30, up to the largest float, and a tighter bound on rounding: about 2e-15 in place of 1e-14, and 2e-300 in place of 1e-29. These are checked in exact arithmetic, both on the lines between the points and on what `interpolate` gives back. So is that a segment ends only where its line would miss a reading, or come within rounding of that, or where values are too far apart to subtract.
 - That `interpolate` stays on the line where the values or the times are so far apart that the usual formula overflows. That's checked in exact arithmetic too.
-- That a reading takes constant work. test/constant_work.sh counts the built program's instructions, and the average for a reading may grow by at most 5% from a thousand readings to three million, or when they're far apart in time. It also checks that a name isn't searched for among 10,000 channels. It needs valgrind, and is skipped without it.
+- That a reading takes constant work. test/constant_work.sh counts the built program's instructions, and the average for a reading may grow by at most 5% from a thousand readings to three million, or when they're far apart in time. It also checks that a name isn't searched for among 10,000 channels. It checks the same of a named track's samples, up to 200,000 of them. It needs valgrind, and is skipped without it.
+- A group's distance for values beyond 1e25, and a tighter bound on its rounding: the sum of what's tested for each of its values. That's checked in exact arithmetic. So is that a track's segment goes on while its line leaves every value within its part of the tolerance, as a distance and not as a slope.
+- Which reason is given when several of a track's settings are bad, and that a track of one value matches a channel through `flush_overdue` too.
+- That the two examples above print what they say, which test/readme.sh checks.

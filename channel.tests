@@ -1,3 +1,5 @@
+import random
+
 // Thins values that were read at times 0, 1, 2 and so on, and returns the times of the points.
 fn kept_times(values: [F64], tolerance: F64, max_silence: Int = 100) -> List<Int> {
   var channel = Channel.new(tolerance, max_silence), times = List<Int>()
@@ -139,6 +141,13 @@ test "a clock that's ahead of the readings makes extra points" {
 
   if channel.flush() is not none { count += 1 }
   expect count == expected
+}
+
+test "flicker is thinned by a tolerance a little above its step, but not by one that equals it" {
+  var rng = random.new(1)
+  flicker = List.filled_by(1000, _ => if rng.chance(0.5) { 20.0 } else { 20.1 })
+  expect kept_times(flicker, 0.1, Int.max_value()).size > 400
+  expect kept_times(flicker, 0.11, Int.max_value()) == [0, 999]
 }
 
 type Small = Int where 0 <= it <= 6

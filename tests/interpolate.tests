@@ -1,4 +1,4 @@
-import thinner { Reading, interpolate }
+import thinner { Channel, Reading, interpolate }
 
 fn line(start: F64, end: F64) -> List<Reading> {
   [Reading { time: 0, value: start }, Reading { time: 4, value: end }]
@@ -26,4 +26,11 @@ test "the largest values and times don't overflow" {
   start = Reading { time: Int.min_value(), value: (3.0).ldexp(970) }
   end = Reading { time: Int.max_value(), value: huge }
   expect interpolate([start, end], Int.max_value() - 1) == huge
+}
+
+test "a tolerance of 0 isn't lossless" {
+  var channel = Channel.new(0.0, 100)
+  var points = [0, 1, 2].filter_map(step => channel.add(49 * step, F64(step)))
+  if channel.flush() is some(point) { points.push(point) }
+  expect interpolate(points, 49) == 0.9999999999999999
 }

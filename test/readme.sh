@@ -1,0 +1,20 @@
+#!/bin/sh
+# Runs each of README.md's examples as a user would, in a program that has added this package. What
+# it prints has to match the comments on the lines that print.
+set -eu
+
+package=$PWD
+work=$(mktemp -d)
+trap 'rm -rf "$work"' EXIT
+cd "$work"
+stet new . tool empty > /dev/null
+stet add "$package" local/thinner > /dev/null
+
+for example in 1 2; do
+  awk -v wanted=$example '/^```/ { inside = /stet/ && ++seen == wanted; next } inside' \
+    "$package/README.md" > example.stet
+  sed -n 's|.*Console\.print.*  // ||p' example.stet > expected
+  [ -s expected ]
+  stet run example.stet > printed
+  diff expected printed
+done
