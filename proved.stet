@@ -238,21 +238,11 @@ pub proof fn keyframes_reproduce_samples(track: Track, keyframes: [Keyframe], at
   }
 
   prove are_in_order(keyframes)
-  prove keyframes[keyframes.size - 1].time >= sample.time
   next = keyframes.find_where(keyframe => keyframe.time >= sample.time) else return
-  if keyframes[next].time == sample.time {
-    prove identical(keyframes[next], sample)
-    return
-  }
+  if keyframes[next].time == sample.time { return }
 
-  prove next >= 1
   start = keyframes[next - 1]
-  end = keyframes[next]
-  prove start.time < sample.time < end.time
-  prove start.values.size == end.values.size == sample.values.size == track.size()
-  prove interpolate_track(keyframes, sample.time) is not none
   found = interpolate_track(keyframes, sample.time) else return
-  prove found.size == track.size()
   prove every i in 0..track.size() {
     is_value_reproduced(found[i], start.reading(i), sample.reading(i), track.channel(i).tolerance)
   } by {
@@ -280,12 +270,8 @@ pub fn single_value_track_matches_channel(
 
   if next is some(reading) {
     proof twins_reach_alike(track, channel, reading)
-    prove track.is_flushed() == channel.is_flushed()
-    prove channel.would_end_segment(reading)
-      == (not channel.is_flushed() and not channel.can_reach(reading))
     keyframe = track.add(reading.time, [reading.value])
     point = channel.add(reading.time, reading.value)
-    prove (keyframe is none) == (point is none)
     prove if keyframe is some(kept) and point is some(same) { identical(kept.reading(0), same) }
   } else {
     _ = track.flush()
@@ -307,15 +293,11 @@ proof fn twins_reach_alike(track: Track, channel: Channel, next: Reading) {
   claim track.size() == 1
   claim track.can_reach(next.time, [next.value]) == channel.can_reach(next)
 
-  prove track.size() == 1
-
   own = track.channel(0)
   prove identical(own.tolerance, channel.tolerance / F64(1).sqrt())
   dividing_by_one(channel.tolerance)
-  prove identical(own.tolerance, channel.tolerance)
   prove identical(own.readings, channel.readings)
   prove identical(own.points, channel.points)
-  prove own.can_reach(next) == channel.can_reach(next)
 }
 
 proof fn dividing_by_one(tolerance: F64) {
@@ -323,6 +305,5 @@ proof fn dividing_by_one(tolerance: F64) {
 
   claim identical(tolerance / F64(1).sqrt(), tolerance)
 
-  prove identical(F64(1).sqrt(), 1.0)
   prove identical(tolerance / 1.0, tolerance)
 }

@@ -109,10 +109,6 @@ pub fn Track.new(groups: [Group], max_silence: Int) -> Track fails BadTrackSetti
   for at, group in groups {
     invariant channels.size == value_count(groups[..at])
     invariant every done in 0..at { is_shared_out(channels, groups, done) }
-    invariant channels.size >= at
-    invariant every channel in channels {
-      channel.max_silence == max_silence and channel.readings.size == 0 and channel.points.size == 0
-    }
 
     channel = Channel.new(group.tolerance_per_value(), max_silence) catch _ {
       panic("the settings were checked")
@@ -154,7 +150,6 @@ pub fn Track.add(edit self, time: Int, values: [F64]) -> Keyframe? fails BadSamp
   // No channel ends a segment here, since any that would have has just been flushed.
   spec before = @channels
   for i, edit channel in @channels {
-    invariant @channels.size == before.size
     invariant every j in i..before.size { identical(@channels[j], before[j]) }
     invariant every j in 0..i {
       @channels[j].follows(
@@ -223,7 +218,6 @@ fn Group.has_valid_tolerance(self) -> Bool { @tolerance.is_finite() and @toleran
 fn Group.tolerance_per_value(self) -> F64 {
   claim if @size >= 1 and are_valid_settings(@tolerance, 0) { are_valid_settings(result, 0) }
 
-  prove if @size >= 1 { 1.0 <= F64(@size).sqrt() <= 1e10 }
   @tolerance / F64(@size).sqrt()
 }
 

@@ -28,12 +28,10 @@ proof fn limits_bound_distance(
   claim distance(found, recorded, from, from + size)
     <= tolerance + (2e-11 * (tolerance + scale) + 1e-26)
 
+  // The distance is at most the limit times the square root of the size, which undoes the division.
   limit = value_limit(tolerance, size, scale)
-  prove 1.0 <= F64(size).sqrt() <= 33.0
-  prove 1.5e-28 <= limit <= 1e26
   squares_are_bounded(found, recorded, from, from + size, limit)
   root_is_bounded(squared_misses(found, recorded, from, from + size), F64(size), limit)
-  limits_add_up(tolerance, size, scale)
 }
 
 proof fn squares_are_bounded(found: [F64], recorded: [F64], from: Int, to: Int, limit: F64) {
@@ -78,13 +76,6 @@ proof fn root_is_bounded(sum: F64, count: F64, limit: F64) {
   claim sum.sqrt() <= count.sqrt() * limit * (1.0 + 1e-11)
 }
 
-proof fn limits_add_up(tolerance: F64, size: Int, scale: F64) {
-  require 1 <= size <= 1024, 0.0 <= tolerance <= 1e25, 0.0 <= scale <= 1e25
-
-  claim F64(size).sqrt() * value_limit(tolerance, size, scale) * (1.0 + 1e-11)
-    <= tolerance + (2e-11 * (tolerance + scale) + 1e-26)
-}
-
 // What a channel promises of a value is within that value's limit.
 proof fn channel_keeps_limit(start: F64, value: F64, tolerance: F64, size: Int, scale: F64) {
   require 1 <= size <= 1024, 0.0 <= tolerance <= 1e25, 0.0 <= scale <= 1e25
@@ -95,8 +86,6 @@ proof fn channel_keeps_limit(start: F64, value: F64, tolerance: F64, size: Int, 
   claim 0.0 <= part <= 1e30
   claim part + (1e-14 * (start.abs() + value.abs() + part) + 1e-29)
     <= value_limit(tolerance, size, scale)
-
-  prove 1.0 <= F64(size).sqrt() <= 33.0
 }
 
 // What a channel promises of a reading that it dropped, where `start` is the point before it.
