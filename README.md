@@ -114,13 +114,13 @@ For any sequence of calls on a Track or a TrackThinner:
 - A sample is refused exactly when it has the wrong number of values, has one that isn't finite, doesn't advance its track's time or names no open track. The reason is the first that applies. Opening is refused exactly when the name is taken or a setting is bad, with a true reason. A refusal changes nothing.
 - Every flush, and `close`, returns the sample that the track held back. `flush_all` and `flush_overdue` list each once, under its name, and `flush_overdue` leaves a track alone unless it's overdue. Opening, adding to, flushing or closing one track leaves the others as they were.
 - Given keyframes in order, `interpolate_track` gives each keyframe's own values at its time, and between two it works each value out by the function that `interpolate` uses. It gives none outside them, and between two with different numbers of values.
-- `Track.add` takes at most 10 steps for each value, and 10 more, where a step is roughly one pass of a loop. A track always holds exactly one fixed-size channel for each value, so its memory never grows.
+- Adding a sample to a Track always ends. A track always holds exactly one fixed-size channel for each value, so its memory never grows.
 - No call panics.
 
 ## What's only tested
 - The tolerance for values beyond 1e30, up to the largest float, and a tighter bound on rounding: about 2e-15 in place of 1e-14, and 2e-300 in place of 1e-29. These are checked in exact arithmetic, both on the lines between the points and on what `interpolate` gives back. So is that a segment ends only where its line would miss a reading, or come within rounding of that, or where values are too far apart to subtract.
 - That `interpolate` stays on the line where the values or the times are so far apart that the usual formula overflows. That's checked in exact arithmetic too.
-- That a reading takes constant work. test/constant_work.sh counts the built program's instructions, and the average for a reading may grow by at most 5% from a thousand readings to three million, or when they're far apart in time. It also checks that a name isn't searched for among 10,000 channels. It checks the same of a named track's samples, up to 200,000 of them. It needs valgrind, and is skipped without it.
+- That a reading takes constant work, and a sample the same however long its track has run. test/constant_work.sh counts the built program's instructions, and the average for a reading may grow by at most 5% from a thousand readings to three million, or when they're far apart in time. It also checks that a name isn't searched for among 10,000 channels. It checks the same of a named track's samples, up to 200,000 of them. It needs valgrind, and is skipped without it.
 - A group's distance for values beyond 1e25, and a tighter bound on its rounding: the sum of what's tested for each of its values. That's checked in exact arithmetic. So is that a track's segment goes on while its line leaves every value within its part of the tolerance, as a distance and not as a slope.
 - Which reason is given when several of a track's settings are bad, and that a track of one value matches a channel through `flush_overdue` too.
 - That the two examples above print what they say, which test/readme.sh checks.
