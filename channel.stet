@@ -1,7 +1,7 @@
 // Thins one stream of readings.
 import ./door { Door, Reading, admitted_line_fits, is_span, line_fits, slope_between, slope_fits }
 
-// Why a channel couldn't be made.
+// Why a channel's settings were refused.
 pub type BadSetting = tolerance | max_silence
 
 BadSetting is Shown {
@@ -85,9 +85,13 @@ pub fn Channel.new(tolerance: F64, max_silence: Int) -> Channel fails BadSetting
     result.has_settings(tolerance, max_silence) and result.readings.size == 0
   }
 
+  check_settings(tolerance, max_silence)
+  Channel { tolerance, max_silence }
+}
+
+fn check_settings(tolerance: F64, max_silence: Int) fails BadSetting {
   if not tolerance.is_finite() or tolerance < 0.0 { fail :tolerance }
   if max_silence < 0 { fail :max_silence }
-  Channel { tolerance, max_silence }
 }
 
 // Takes a reading, and returns a point to keep if there is one. Apart from the very first, that's
@@ -157,6 +161,19 @@ pub fn Channel.flush_overdue(edit self, now: Int) -> Reading? {
   claim never allocates
 
   if @is_overdue(now) { @flush() } else { none }
+}
+
+// Gives the channel new settings, from its next reading on. It flushes first, so that no segment
+// has readings under both, and returns that point. The settings that it already has do nothing.
+pub fn Channel.change_settings(edit self, tolerance: F64, max_silence: Int) -> Reading?
+    fails BadSetting {
+  check_settings(tolerance, max_silence)
+  if tolerance == @tolerance and max_silence == @max_silence { return none }
+
+  point = @flush()
+  @tolerance = tolerance
+  @max_silence = max_silence
+  point
 }
 
 // Whether more than the silent interval has passed since the latest point.

@@ -162,3 +162,83 @@ test "flushing what's overdue never changes the points" (silence: Small, steps: 
     expect (early else on_time) == left_alone.add(time, F64(level))
   }
 }
+
+const no_limit = Int.max_value()
+
+test "a tighter tolerance applies from the next reading, and can come before the first" {
+  is_early = each(false, true)
+  var channel = Channel.new(1.0, no_limit)
+  if is_early { expect channel.change_settings(0.25, no_limit) is none }
+  expect channel.add(0, 0.0) == Reading { time: 0, value: 0.0 }
+  if not is_early { expect channel.change_settings(0.25, no_limit) is none }
+
+  expect channel.add(1, 0.5) is none
+  expect channel.add(2, 0.0) == Reading { time: 1, value: 0.5 }
+  expect channel.flush() == Reading { time: 2, value: 0.0 }
+  expect kept_times([0.0, 0.5, 0.0], 1.0, no_limit) == [0, 2]
+}
+
+test "a channel keeps its time and its latest point through a change" {
+  var channel = Channel.new(0.25, no_limit)
+  expect [0, 1, 2].filter_map(time => channel.add(time, 0.0)) == [Reading { time: 0, value: 0.0 }]
+  expect channel.flush() == Reading { time: 2, value: 0.0 }
+  expect channel.change_settings(1.0, no_limit) is none
+
+  expect channel.add(2, 0.0) fails :not_later(2)
+  expect channel.add(3, 0.5) is none
+  expect channel.add(4, 0.0) is none
+  expect channel.flush() == Reading { time: 4, value: 0.0 }
+}
+
+test "a change hands over the reading that's held back, and more changes cost nothing" {
+  (tolerance, max_silence) = each((0.1, 100), (2.0, 100), (0.5, 10), (0.5, no_limit))
+  var channel = Channel.new(0.5, 100)
+  for time in [0, 60] { _ = channel.add(time, 1.0) }
+
+  expect channel.change_settings(tolerance, max_silence) == Reading { time: 60, value: 1.0 }
+  expect (channel.tolerance, channel.max_silence) == (tolerance, max_silence)
+  expect channel.change_settings(0.5, 100) is none
+  expect channel.add(each(30, 60), 1.0) fails :not_later(60)
+  expect channel.flush() is none
+}
+
+test "the settings that a channel already has do nothing" {
+  (opened, given) = each((1.0, 1.0), (0.0, -0.0), (-0.0, 0.0))
+  var channel = Channel.new(opened, no_limit), times = List<Int>()
+  for time in 0..100 {
+    if channel.add(time, 7.0) is some(point) { times.push(point.time) }
+    expect channel.change_settings(given, no_limit) is none
+  }
+
+  if channel.flush() is some(point) { times.push(point.time) }
+  expect times == [0, 99] and channel.tolerance.bits() == opened.bits()
+}
+
+test "a change is refused for its tolerance and then its interval, and changes nothing" {
+  var channel = Channel.new(0.5, 100)
+  for time in 0..each(0..4) { _ = channel.add(time, 1.0) }
+
+  before = channel
+  tolerance = each(-5e-324, F64.nan(), F64.infinity())
+  expect channel.change_settings(tolerance, each(-1, 10, 100)) fails :tolerance
+  expect channel.change_settings(each(0.25, 0.5), -1) fails :max_silence
+  expect fields(channel) == fields(before)
+}
+
+// This is the example in NOTES.md.
+test "a change moves the points after it, as a flush does" {
+  values = [0.0, 0.0, 2.0, 2.0, 2.0]
+  expect kept_times(values, 1.0) == [0, 4]
+
+  is_change = each(false, true)
+  var channel = Channel.new(1.0, 100), times = List<Int>()
+  for time, value in values {
+    if channel.add(time, value) is some(point) { times.push(point.time) }
+    if time == 1 {
+      point = if is_change { channel.change_settings(1.0, 200) } else { channel.flush() }
+      expect point?.time == 1
+    }
+  }
+
+  expect times == [0, 3] and channel.flush()?.time == 4
+}

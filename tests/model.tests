@@ -34,14 +34,22 @@ fn Model.flush(edit self) -> Reading? {
   as_reading(last)
 }
 
+fn Model.change_settings(edit self, tolerance: Int, max_silence: Int) -> Reading? {
+  if (tolerance, max_silence) == (@tolerance, @max_silence) { return none }
+  @tolerance = tolerance
+  @max_silence = max_silence
+  @flush()
+}
+
 fn as_reading(sample: Sample) -> Reading { Reading { time: sample.time, value: F64(sample.value) } }
 
 type Small = Int where -3 <= it <= 3
 type Tolerance = Int where 0 <= it <= 4
 type Silence = Int where 0 <= it <= 20
+type Setting = Int where -1 <= it <= 20
 
 // A reading is given by how far its time and its value are from the latest one's.
-type Step = reading(Small, Small) | not_a_number | flush
+type Step = reading(Small, Small) | not_a_number | flush | change(Setting, Setting) | same_settings
 
 fn compare(tolerance: Int, max_silence: Int, steps: [Step]) {
   var channel = Channel.new(F64(tolerance), max_silence), model = Model { tolerance, max_silence }
@@ -58,6 +66,19 @@ fn compare(tolerance: Int, max_silence: Int, steps: [Step]) {
       }
       :not_a_number => expect channel.add(latest.time + 2, F64.nan()) fails :not_finite
       :flush => expect channel.flush() == model.flush()
+      :change(new_tolerance, new_silence) => {
+        if new_tolerance < 0 {
+          expect channel.change_settings(F64(new_tolerance), new_silence) fails :tolerance
+        } else if new_silence < 0 {
+          expect channel.change_settings(F64(new_tolerance), new_silence) fails :max_silence
+        } else {
+          expect channel.change_settings(F64(new_tolerance), new_silence)
+            == model.change_settings(new_tolerance, new_silence)
+        }
+      }
+      :same_settings => {
+        expect channel.change_settings(F64(model.tolerance), model.max_silence) is none
+      }
     }
   }
 
@@ -76,4 +97,17 @@ test "a channel agrees with the model on long segments" (seed: u64) {
   }
 
   compare(rng.below(20), rng.below(400), steps)
+}
+
+test "a channel agrees with the model when it's changed in the middle of segments" (seed: u64) {
+  var rng = random.new(seed), steps = List<Step>()
+  for _ in 0..300 {
+    steps.push(:reading(Small(rng.between(0, 3)), Small(rng.between(-2, 2))))
+    if rng.chance(0.3) { steps.push(:same_settings) }
+    if rng.chance(0.1) {
+      steps.push(:change(Setting(rng.between(-1, 4)), Setting(rng.between(-1, 20))))
+    }
+  }
+
+  compare(rng.below(5), rng.below(20), steps)
 }
