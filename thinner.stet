@@ -44,7 +44,7 @@ pub fn Thinner.new() -> Thinner {
   Thinner { channels: Map() }
 }
 
-// Starts a channel, with the settings that `Channel.new` describes. They last until it's closed.
+// Starts a channel, with the settings that `Channel.new` describes.
 pub fn Thinner.open(edit self, name: Str, tolerance: F64, max_silence: Int)
     fails BadName | BadSetting {
   claim if (old @channels).has(name) {
@@ -146,6 +146,14 @@ pub fn Thinner.flush_overdue(edit self, now: Int) -> List<(Text, Reading)> {
   }
 
   points
+}
+
+// Gives a channel new settings, from its next reading on, and returns the reading that it held back
+// under the old ones. The settings that it already has do nothing.
+pub fn Thinner.change_settings(edit self, name: Str, tolerance: F64, max_silence: Int) -> Reading?
+    fails BadName | BadSetting {
+  edit channel = @channels.get(name) else fail BadName.not_open
+  channel.change_settings(tolerance, max_silence)
 }
 
 // Flushes a channel and forgets it, which frees its name.

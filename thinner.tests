@@ -94,6 +94,37 @@ test "channels that are overdue at once each give up their own reading" {
     == [("light", Reading { time: 2, value: 1.0 }), ("wind", Reading { time: 5, value: 4.0 })]
 }
 
+test "a shorter silent interval applies only to the channel that's given it" {
+  var sensors = Thinner.new()
+  for name in ["air", "soil"] {
+    sensors.open(name, 1.0, 100)
+    _ = sensors.add(name, 0, 5.0)
+  }
+
+  expect sensors.change_settings("air", 1.0, 10) is none
+  for time in [4, 8, 12, 16] {
+    expected = if time == 12 { some(Reading { time: 8, value: 5.0 }) } else { none }
+    expect sensors.add("air", time, 5.0) == expected
+    expect sensors.add("soil", time, 5.0) is none
+  }
+
+  expect sensors.flush_overdue(18).is_empty()
+  expect sensors.flush_overdue(19) == [("air", Reading { time: 16, value: 5.0 })]
+}
+
+test "a change is refused for its name, its tolerance and then its interval" {
+  var sensors = Thinner.new()
+  sensors.open("air", 1.0, 100)
+  _ = sensors.add("air", 0, 0.0)
+  _ = sensors.add("air", 1, 0.5)
+
+  expect sensors.change_settings("air", F64.nan(), -1) fails BadSetting.tolerance
+  expect sensors.change_settings("air", 0.25, -1) fails BadSetting.max_silence
+  expect sensors.change_settings("wind", each(-1.0, 1.0), 100) fails BadName.not_open
+  expect sensors.add("air", 2, 0.0) is none
+  expect sensors.flush("air") == Reading { time: 2, value: 0.0 }
+}
+
 test "each refusal says what was wrong" {
   expect "{BadName.not_open}" == "no open channel has that name"
   expect "{BadName.already_open}" == "a channel with that name is already open"
@@ -105,7 +136,14 @@ test "each refusal says what was wrong" {
 
 type Axis = x | y | z
 type Level = Int where 0 <= it <= 3
-type Step = add(Axis, Level) | flush(Axis) | reopen(Axis) | flush_all | flush_overdue(Level)
+
+type Step =
+  | add(Axis, Level)
+  | flush(Axis)
+  | reopen(Axis)
+  | flush_all
+  | flush_overdue(Level)
+  | change(Axis, Level, Level)
 
 fn tolerance_of(axis: Axis) -> F64 { F64(Int(axis)) }
 
@@ -124,6 +162,10 @@ test "channels that share a thinner act as they would alone" (steps: List<Step>)
         expect together.close(axis.name) == alone[Int(axis)].flush()
         together.open(axis.name, tolerance_of(axis), 8)
         alone[Int(axis)] = Channel.new(tolerance_of(axis), 8)
+      }
+      :change(axis, level, wait) => {
+        expect together.change_settings(axis.name, F64(level), 4 * wait)
+          == alone[Int(axis)].change_settings(F64(level), 4 * wait)
       }
       :flush_all => {
         expected = Axis.all.filter_map(axis => (Text(axis.name), try alone[Int(axis)].flush()))
