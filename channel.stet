@@ -171,9 +171,16 @@ pub fn Channel.change_settings(edit self, tolerance: F64, max_silence: Int) -> R
   if tolerance == @tolerance and max_silence == @max_silence { return none }
 
   point = @flush()
+  @replace_settings(tolerance, max_silence)
+  point
+}
+
+// A track calls this for each of its channels, once it has flushed them all together.
+internal fn Channel.replace_settings(edit self, tolerance: F64, max_silence: Int) {
+  proved require @is_flushed(), are_valid_settings(tolerance, max_silence)
+
   @tolerance = tolerance
   @max_silence = max_silence
-  point
 }
 
 // Whether more than the silent interval has passed since the latest point.

@@ -19,6 +19,7 @@ pub type Group = joint.Group
 pub type Keyframe = joint.Keyframe
 pub type Track = joint.Track
 pub type BadTrackSetting = joint.BadTrackSetting
+pub type BadTrackChange = joint.BadTrackChange
 pub type BadSample = joint.BadSample
 pub type TrackThinner = track_thinner.TrackThinner
 pub type BadTrackName = track_thinner.BadTrackName

@@ -35,6 +35,22 @@ BadTrackSetting is Shown {
   }
 }
 
+// Why a track's settings couldn't be changed. `wrong_count` holds the number of groups that the
+// track has, and `tolerance` the index of the group.
+pub type BadTrackChange = wrong_count(Int) | tolerance(Int) | max_silence
+
+BadTrackChange is Shown {
+  fn text(self) -> Text {
+    match self {
+      :wrong_count(count) => {
+        "the number of tolerances isn't the track's number of groups, which is {count}"
+      }
+      :tolerance(at) => BadTrackSetting.tolerance(at).text()
+      :max_silence => BadTrackSetting.max_silence.text()
+    }
+  }
+}
+
 // Why a sample was refused. `wrong_size` holds the number of values that the track has,
 // `not_finite` the index of the first such value, and `not_later` the time of the latest sample.
 pub type BadSample = wrong_size(Int) | not_finite(Int) | not_later(Int)
@@ -101,7 +117,10 @@ pub fn Track.new(groups: [Group], max_silence: Int) -> Track fails BadTrackSetti
   if groups.is_empty() { fail :no_groups }
   if groups.find_where(group => group.size < 1) is some(at) { fail :size(at) }
   if groups.sum(group => i128(group.size)) > max_values { fail :too_many_values }
-  if groups.find_where(group => not group.has_valid_tolerance()) is some(at) { fail :tolerance(at) }
+  if groups.find_where(group => not is_valid_tolerance(group.tolerance)) is some(at) {
+    fail :tolerance(at)
+  }
+
   if max_silence < 0 { fail :max_silence }
 
   var channels = List<Channel>()
@@ -196,6 +215,42 @@ pub fn Track.flush_overdue(edit self, now: Int) -> Keyframe? {
   if @channels[0].is_overdue(now) { @flush() } else { none }
 }
 
+// Gives the track a new tolerance for each group and a new silent interval, from its next sample
+// on. It flushes first, so that no segment has samples under both settings, and returns that
+// keyframe. The settings that it already has do nothing.
+pub fn Track.change_settings(edit self, tolerances: [F64], max_silence: Int) -> Keyframe?
+    fails BadTrackChange {
+  if tolerances.size != @groups.size { fail :wrong_count(@groups.size) }
+  if tolerances.find_where(tolerance => not is_valid_tolerance(tolerance)) is some(at) {
+    fail :tolerance(at)
+  }
+
+  if max_silence < 0 { fail :max_silence }
+  if @already_has(tolerances, max_silence) { return none }
+
+  keyframe = @flush()
+  @max_silence = max_silence
+  var first = 0
+  for at, edit group in @groups {
+    group.tolerance = tolerances[at]
+    tolerance = group.tolerance_per_value()
+    for i in first..first + group.size { @channels[i].replace_settings(tolerance, max_silence) }
+    first += group.size
+  }
+
+  keyframe
+}
+
+fn Track.already_has(self, tolerances: [F64], max_silence: Int) -> Bool {
+  proved require tolerances.size == @groups.size
+
+  for at, group in @groups {
+    if group.tolerance != tolerances[at] { return false }
+  }
+
+  max_silence == @max_silence
+}
+
 fn Track.would_end_segment(self, time: Int, values: [F64]) -> Bool {
   proved require @accepts(time, values)
 
@@ -209,7 +264,7 @@ fn Track.would_end_segment(self, time: Int, values: [F64]) -> Bool {
 }
 
 // This can't be left to `Channel.new`, since dividing can round a negative tolerance to zero.
-fn Group.has_valid_tolerance(self) -> Bool { @tolerance.is_finite() and @tolerance >= 0.0 }
+fn is_valid_tolerance(tolerance: F64) -> Bool { tolerance.is_finite() and tolerance >= 0.0 }
 
 // If each value is off by no more than this, the group's distance is within its tolerance. Testing
 // the distance itself would take memory for every skipped sample.

@@ -144,3 +144,76 @@ test "any one of 1,024 values can end the segment" {
   samples[1][each(0, 500, 1023)] = height
   expect thinned([group(1024, 32.0)], samples).size == expected
 }
+
+test "each group's new tolerance applies from the next sample" {
+  (tolerances, is_kept) = each(([0.5, 1.0], true), ([0.25, 5.0], false))
+  var track = Track.new([group(2, 0.5), group(1, 5.0)], no_limit)
+  expect track.add(0, [0.0, 0.0, 0.0]) == keyframe(0, [0.0, 0.0, 0.0])
+  expect track.change_settings(tolerances, no_limit) is none
+  expect track.groups == [group(2, tolerances[0]), group(1, tolerances[1])]
+
+  expect track.add(1, [1.0, 0.0, 4.0]) is none
+  expect track.add(2, [2.0, 0.0, 0.0])
+    == if is_kept { some(keyframe(1, [1.0, 0.0, 4.0])) } else { none }
+  expect track.flush() == keyframe(2, [2.0, 0.0, 0.0])
+}
+
+test "a group's values share a new tolerance, which can come before the first sample" {
+  (height, expected) = each((0.75, 2), (0.5, 1))
+  var track = Track.new([group(3, each(0.0, 9.0))], no_limit)
+  expect track.change_settings([1.0], no_limit) is none
+  samples = bump(height)
+  expect [0, 1, 2].filter_map(time => track.add(time, samples[time])).size == expected
+}
+
+test "a change to any one setting hands over the whole sample that's held back, and keeps the time" {
+  (tolerances, max_silence) = each(([0.5, 1.0], 100), ([1.0, 2.0], 100), ([1.0, 1.0], 10))
+  var track = Track.new([group(2), group(1)], 100)
+  for time in [0, 60] { _ = track.add(time, [1.0, 2.0, 3.0]) }
+
+  expect track.change_settings(tolerances, max_silence) == keyframe(60, [1.0, 2.0, 3.0])
+  expect track.max_silence == max_silence
+  expect track.change_settings([1.0, 1.0], 100) is none
+  expect track.add(each(30, 60), [1.0, 2.0, 3.0]) fails :not_later(60)
+  expect track.add(61, [1.0, 2.0, 3.0]) is none
+}
+
+test "the settings that a track already has do nothing" {
+  (opened, given) = each((1.0, 1.0), (0.0, -0.0), (-0.0, 0.0))
+  var track = Track.new([group(3, opened)], no_limit), keyframes = List<Keyframe>()
+  for time in 0..100 {
+    if track.add(time, [7.0, 7.0, 7.0]) is some(kept) { keyframes.push(kept) }
+    expect track.change_settings([given], no_limit) is none
+  }
+
+  if track.flush() is some(kept) { keyframes.push(kept) }
+  expect times(keyframes) == [0, 99]
+}
+
+test "a change is refused for the first reason that applies, and changes no group" {
+  var track = Track.new([group(1), group(1)], no_limit)
+  _ = track.add(0, [0.0, 0.0])
+  is_held = each(false, true)
+  if is_held { expect track.add(1, [0.5, 0.0]) is none }
+
+  max_silence = each(no_limit, 0, -1)
+  expect track.change_settings([F64.nan()], max_silence) fails :wrong_count(2)
+  expect track.change_settings([1.0, 1.0, 1.0], max_silence) fails :wrong_count(2)
+  expect track.change_settings([], max_silence) fails :wrong_count(2)
+  expect track.change_settings([0.25, F64.nan()], max_silence) fails :tolerance(1)
+  expect track.change_settings([0.25, -5e-324], max_silence) fails :tolerance(1)
+  expect track.change_settings([-1.0, F64.infinity()], max_silence) fails :tolerance(0)
+  expect track.change_settings([0.25, 0.25], -1) fails :max_silence
+
+  if not is_held { expect track.add(1, [0.5, 0.0]) is none }
+  expect track.add(2, [0.0, 0.0]) is none
+  expect track.flush() == keyframe(2, [0.0, 0.0])
+}
+
+test "each refusal of a change says what was wrong" {
+  expect "{BadTrackChange.wrong_count(2)}"
+    == "the number of tolerances isn't the track's number of groups, which is 2"
+  expect "{BadTrackChange.tolerance(2)}"
+    == "the tolerance of the group at index 2 has to be finite, and can't be negative"
+  expect "{BadTrackChange.max_silence}" == "the maximum silent interval can't be negative"
+}

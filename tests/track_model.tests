@@ -69,6 +69,13 @@ fn Model.flush(edit self) -> Keyframe? {
   as_keyframe(@segment[0])
 }
 
+fn Model.change_settings(edit self, groups: [WholeGroup], max_silence: Int) -> Keyframe? {
+  if groups == @groups and max_silence == @max_silence { return none }
+  @groups = groups
+  @max_silence = max_silence
+  @flush()
+}
+
 fn as_keyframe(sample: Sample) -> Keyframe {
   Keyframe { time: sample.time, values: sample.values.map(value => F64(value)) }
 }
@@ -81,6 +88,23 @@ fn check_refusals(edit track: Track, latest: Sample, at: Int) {
   expect track.add(latest.time, values) fails :not_later(latest.time)
   values[at] = F64.nan()
   expect track.add(latest.time + 1, values) fails :not_finite(at)
+}
+
+// Each setting is usually left as it is, so that some changes are to just one, or to none.
+fn check_change(edit track: Track, edit model: Model, edit rng: random.Rng) {
+  var groups = copy model.groups
+  for edit group in groups {
+    if rng.chance(0.3) { group.tolerance = rng.below(16) }
+  }
+
+  tolerances = groups.map(group => F64(group.tolerance))
+  max_silence = if rng.chance(0.3) { rng.below(60) } else { model.max_silence }
+  if rng.chance(0.3) {
+    expect track.change_settings(tolerances, -1) fails :max_silence
+  } else {
+    expect track.change_settings(tolerances, max_silence)
+      == model.change_settings(groups, max_silence)
+  }
 }
 
 test "a track ends a segment when it must, and goes on when it must" (seed: u64) {
@@ -97,6 +121,7 @@ test "a track ends a segment when it must, and goes on when it must" (seed: u64)
 
   var sample = Sample { time: -50, values: List.filled(groups.sum(group => group.size), 0) }
   restlessness = rng.float()
+  change_rate = each(0.0, 0.1)
   for _ in 0..200 {
     sample.time += rng.between(1, 3)
     for edit value in sample.values {
@@ -108,6 +133,7 @@ test "a track ends a segment when it must, and goes on when it must" (seed: u64)
       check_refusals(edit track, sample, rng.below(sample.values.size))
     }
 
+    if rng.chance(change_rate) { check_change(edit track, edit model, edit rng) }
     if rng.chance(0.02) { expect track.flush() == model.flush() }
     if rng.chance(0.1) {
       now = sample.time + rng.between(-5, 20)
@@ -131,10 +157,18 @@ test "a track of one value keeps exactly what a channel keeps" (seed: u64) {
   max_silence = rng.below(30)
   var channel = Channel.new(tolerance, max_silence)
   var track = Track.new([Group { size: 1, tolerance }], max_silence)
+  change_rate = each(0.0, 0.1)
   for _ in 0..200 {
     time += rng.between(1, 3)
     value = scale * F64(rng.between(-3, 3))
     expect track.add(time, [value]) == as_single(channel.add(time, value))
+    if rng.chance(change_rate) {
+      new_tolerance = scale * F64(rng.below(4))
+      new_silence = if rng.chance(0.5) { max_silence } else { rng.below(30) }
+      expect track.change_settings([new_tolerance], new_silence)
+        == as_single(channel.change_settings(new_tolerance, new_silence))
+    }
+
     if rng.chance(0.05) { expect track.flush() == as_single(channel.flush()) }
     if rng.chance(0.1) {
       expect track.flush_overdue(time + 5) == as_single(channel.flush_overdue(time + 5))
