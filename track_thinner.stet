@@ -1,7 +1,7 @@
 // Keeps tracks by name. They're apart from a Thinner's channels, whose `flush_all` and
 // `flush_overdue` have no way to return a keyframe.
 import ./track as joint {
-  BadSample, BadTrackSetting, Group, Keyframe, Track, are_valid_track_settings,
+  BadSample, BadTrackChange, BadTrackSetting, Group, Keyframe, Track, are_valid_track_settings,
 }
 
 // Why a track's name was refused.
@@ -25,7 +25,7 @@ pub fn TrackThinner.new() -> TrackThinner {
   TrackThinner { tracks: Map() }
 }
 
-// Starts a track, with the settings that `Track.new` describes. They last until it's closed.
+// Starts a track, with the settings that `Track.new` describes.
 pub fn TrackThinner.open(edit self, name: Str, groups: [Group], max_silence: Int)
     fails BadTrackName | BadTrackSetting {
   claim if (old @tracks).has(name) {
@@ -121,6 +121,18 @@ pub fn TrackThinner.flush_overdue(edit self, now: Int) -> List<(Text, Keyframe)>
   }
 
   keyframes
+}
+
+// Gives a track new settings, from its next sample on, and returns the sample that it held back
+// under the old ones. The settings that it already has do nothing.
+pub fn TrackThinner.change_settings(
+  edit self,
+  name: Str,
+  tolerances: [F64],
+  max_silence: Int,
+) -> Keyframe? fails BadTrackName | BadTrackChange {
+  edit track = @tracks.get(name) else fail BadTrackName.not_open
+  track.change_settings(tolerances, max_silence)
 }
 
 // Flushes a track and forgets it, which frees its name.

@@ -52,6 +52,37 @@ test "a track's name has to be open to be used, and starts afresh once it's clos
   expect objects.add("ship", 0, [1.0, 1.0]) == still_at(0)
 }
 
+test "new tolerances apply only to the track that's given them" {
+  (tolerances, is_kept) = each(([0.5, 1.0], true), ([0.25, 5.0], false))
+  var objects = TrackThinner.new()
+  for name in ["ship", "rock"] {
+    objects.open(name, pair(0.5) + [Group { size: 1, tolerance: 5.0 }], Int.max_value())
+    _ = objects.add(name, 0, [0.0, 0.0, 0.0])
+  }
+
+  expect objects.change_settings("ship", tolerances, Int.max_value()) is none
+  middle = Keyframe { time: 1, values: [1.0, 0.0, 4.0] }
+  for name in ["ship", "rock"] {
+    expect objects.add(name, 1, middle.values) is none
+    expect objects.add(name, 2, [2.0, 0.0, 0.0])
+      == if is_kept and name == "ship" { some(middle) } else { none }
+    expect objects.flush(name) == Keyframe { time: 2, values: [2.0, 0.0, 0.0] }
+  }
+}
+
+test "a change is refused for its track's name before its settings" {
+  var objects = TrackThinner.new()
+  objects.open("ship", pair(), 60)
+  for time in [5, 6] { _ = objects.add("ship", time, [1.0, 1.0]) }
+
+  expect objects.change_settings("rock", [], -1) fails BadTrackName.not_open
+  expect objects.change_settings("ship", [], -1) fails BadTrackChange.wrong_count(1)
+  expect objects.change_settings("ship", [-1.0], -1) fails BadTrackChange.tolerance(0)
+  expect objects.change_settings("ship", [0.5], -1) fails BadTrackChange.max_silence
+  expect objects.change_settings("ship", [1.0], 60) is none
+  expect objects.change_settings("ship", [0.5], 60) == still_at(6)
+}
+
 test "each refusal of a name says what was wrong" {
   expect "{BadTrackName.not_open}" == "no open track has that name"
   expect "{BadTrackName.already_open}" == "a track with that name is already open"
@@ -59,7 +90,14 @@ test "each refusal of a name says what was wrong" {
 
 type Object = rock | ship | star
 type Level = Int where 0 <= it <= 3
-type Step = add(Object, Level) | flush(Object) | reopen(Object) | flush_all | flush_overdue(Level)
+
+type Step =
+  | add(Object, Level)
+  | flush(Object)
+  | reopen(Object)
+  | flush_all
+  | flush_overdue(Level)
+  | change(Object, Level, Level)
 
 fn Object.groups(self) -> List<Group> { pair(F64(Int(self))) }
 
@@ -83,6 +121,10 @@ test "tracks that share a thinner act as they would alone" (steps: List<Step>) {
         expect together.close(object.name) == alone[Int(object)].flush()
         together.open(object.name, object.groups(), 8)
         alone[Int(object)] = Track.new(object.groups(), 8)
+      }
+      :change(object, level, wait) => {
+        expect together.change_settings(object.name, [F64(level)], 4 * wait)
+          == alone[Int(object)].change_settings([F64(level)], 4 * wait)
       }
       :flush_all => {
         expected =
