@@ -25,6 +25,9 @@ BadReading is Shown {
   }
 }
 
+// The settings that a reading was given under.
+internal data Settings { tolerance: F64, max_silence: Int }
+
 // One stream of readings. Those that it keeps are called points.
 pub type Channel {
   pub readonly tolerance: F64,
@@ -38,9 +41,12 @@ pub type Channel {
   // All that has gone in and come out. These are only for the claims, and take no memory.
   pub readonly readings: ProofOnly<List<Reading>> = proof_only([]),
   pub readonly points: ProofOnly<List<Reading>> = proof_only([]),
+  // For each of the readings, the settings that the channel had when it came.
+  internal readonly given_under: ProofOnly<List<Settings>> = proof_only([]),
 }
   claim @tolerance.is_finite() and @tolerance >= 0.0
   claim every reading in @readings { reading.value.is_finite() }
+  claim @given_under.size == @readings.size
 
   // Points are real readings. They come once each and in order, and start with the first reading.
   claim every point in @points {
@@ -49,8 +55,8 @@ pub type Channel {
   claim is_in_order(@points) and is_in_order(@readings)
   claim identical(@points.first(), @readings.first())
 
-  // Each dropped reading is within the tolerance of the line between the points on either side of
-  // it, and those are within the silent interval of each other.
+  // Each dropped reading is within its own tolerance of the line between the points on either side
+  // of it, and those are within its own silent interval of each other.
   claim every i in 1..@points.size { @is_sound(@points[i - 1], @points[i]) }
 
   // How the fields stand for that history.
@@ -62,6 +68,13 @@ pub type Channel {
       and every reading in @readings {
         if anchor.time < reading.time < held.time { @door.allows_for(anchor, reading, @tolerance) }
       }
+  }
+
+  // The current segment's readings were all given under the current settings.
+  claim if @anchor is some(anchor) {
+    every at, reading in @readings {
+      if anchor.time < reading.time { identical(@given_under[at], @settings()) }
+    }
   }
 
   // The door lets no slope through that has overflowed.
@@ -113,9 +126,11 @@ pub fn Channel.add(edit self, time: Int, value: F64) -> Reading? fails BadReadin
   if (@held else @anchor) is some(latest) and time <= latest.time { fail :not_later(latest.time) }
 
   reading = Reading { time, value }
+  spec settings = @settings()
   anchor = @anchor else {
     @anchor = reading
     @readings = proof_only(@readings + [reading])
+    @given_under = proof_only(@given_under + [settings])
     @points = proof_only(@points + [reading])
     return reading
   }
@@ -132,6 +147,7 @@ pub fn Channel.add(edit self, time: Int, value: F64) -> Reading? fails BadReadin
       @door = door
       @held = reading
       @readings = proof_only(@readings + [reading])
+      @given_under = proof_only(@given_under + [settings])
       return none
     }
   }
@@ -139,6 +155,7 @@ pub fn Channel.add(edit self, time: Int, value: F64) -> Reading? fails BadReadin
   point = @flush()
   @held = reading
   @readings = proof_only(@readings + [reading])
+  @given_under = proof_only(@given_under + [settings])
   point
 }
 
@@ -167,6 +184,12 @@ pub fn Channel.flush_overdue(edit self, now: Int) -> Reading? {
 // has readings under both, and returns that point. The settings that it already has do nothing.
 pub fn Channel.change_settings(edit self, tolerance: F64, max_silence: Int) -> Reading?
     fails BadSetting {
+  claim succeeds == are_valid_settings(tolerance, max_silence)
+  claim if fails BadSetting(problem) { problem.is_first_fault_of(tolerance, max_silence) }
+  claim if fails { identical(self, old self) }
+  claim if succeeds { @is_change_of(old self, tolerance, max_silence, result) }
+  claim never allocates
+
   check_settings(tolerance, max_silence)
   if tolerance == @tolerance and max_silence == @max_silence { return none }
 
@@ -178,6 +201,8 @@ pub fn Channel.change_settings(edit self, tolerance: F64, max_silence: Int) -> R
 // A track calls this for each of its channels, once it has flushed them all together.
 internal fn Channel.replace_settings(edit self, tolerance: F64, max_silence: Int) {
   proved require @is_flushed(), are_valid_settings(tolerance, max_silence)
+
+  claim @has_settings(tolerance, max_silence) and @has_history_after(old self, none)
 
   @tolerance = tolerance
   @max_silence = max_silence
@@ -216,6 +241,11 @@ pub spec fn BadSetting.is_true_of(self, tolerance: F64, max_silence: Int) -> Boo
   }
 }
 
+// The same, where a bad tolerance comes before a bad interval.
+pub spec fn BadSetting.is_first_fault_of(self, tolerance: F64, max_silence: Int) -> Bool {
+  @is_true_of(tolerance, max_silence) and (self is :tolerance or are_valid_settings(tolerance, 0))
+}
+
 // Whether this is what's wrong with a reading. One that's both is refused as not finite.
 pub spec fn BadReading.is_true_of(self, channel: Channel, time: Int, value: F64) -> Bool {
   match self {
@@ -235,14 +265,18 @@ pub spec fn is_in_order(readings: [Reading]) -> Bool {
 // Whether the readings between `start` and `end` may be dropped. That's said both by distance,
 // which stops at 1e30, and by slope, which holds for floats of any size.
 spec fn Channel.is_sound(self, start: Reading, end: Reading) -> Bool {
-  every reading in @readings {
+  @given_under.size == @readings.size and every at, reading in @readings {
     if start.time < reading.time < end.time {
-      end.time - start.time <= @max_silence
-        and line_fits(start, end, reading, @tolerance)
+      end.time - start.time <= @given_under[at].max_silence
+        and line_fits(start, end, reading, @given_under[at].tolerance)
         and slope_between(start, end).is_finite()
-        and slope_fits(start, slope_between(start, end), reading, @tolerance)
+        and slope_fits(start, slope_between(start, end), reading, @given_under[at].tolerance)
     }
   }
+}
+
+internal spec fn Channel.settings(self) -> Settings {
+  Settings { tolerance: @tolerance, max_silence: @max_silence }
 }
 
 pub spec fn Channel.has_settings(self, tolerance: F64, max_silence: Int) -> Bool {
@@ -280,6 +314,17 @@ pub spec fn Channel.follows(self, before: Channel, reading: Reading?, point: Rea
   @has_settings(before.tolerance, before.max_silence)
     and identical(@readings, appended(before.readings, reading))
     and identical(@points, appended(before.points, point))
+    and identical(
+      @given_under,
+      if reading is none { before.given_under } else { before.given_under + [before.settings()] },
+    )
+}
+
+// Whether this has the history of `before`, after a call that took no reading and returned `point`.
+pub spec fn Channel.has_history_after(self, before: Channel, point: Reading?) -> Bool {
+  identical(@readings, before.readings)
+    and identical(@given_under, before.given_under)
+    and identical(@points, appended(before.points, point))
 }
 
 pub spec fn appended(history: [Reading], latest: Reading?) -> [Reading] {
@@ -309,5 +354,23 @@ pub spec fn Channel.is_overdue_flush_of(self, before: Channel, now: Int, point: 
     @is_flush_of(before, point)
   } else {
     point is none and identical(self, before)
+  }
+}
+
+// Whether this is the channel `before`, after a change to these settings that returned `point`.
+pub spec fn Channel.is_change_of(
+  self,
+  before: Channel,
+  tolerance: F64,
+  max_silence: Int,
+  point: Reading?,
+) -> Bool {
+  if tolerance == before.tolerance and max_silence == before.max_silence {
+    point is none and identical(self, before)
+  } else {
+    @has_settings(tolerance, max_silence)
+      and identical(point, before.held_back())
+      and @has_history_after(before, point)
+      and @is_flushed()
   }
 }

@@ -19,7 +19,8 @@ import ./track_thinner { keyframe_named }
 pub type Ending = flush | flush_all | flush_overdue(Int) | close
 
 // Take a user who has stored the points that a channel has returned so far. However they end it,
-// they then have points that reproduce each reading that it ever accepted.
+// they then have points that reproduce each reading that it ever accepted, within the tolerance
+// that it had at the time.
 pub fn ending_reproduces_readings(
   edit sensors: Thinner,
   name: Str,
@@ -31,8 +32,9 @@ pub fn ending_reproduces_readings(
 
   spec channel = (old sensors).channel(name)
 
-  claim succeeds
-    and every reading in channel.readings { is_reproduced(stored, reading, channel.tolerance) }
+  claim succeeds and every at, reading in channel.readings {
+    is_reproduced(stored, reading, channel.given_under[at].tolerance)
+  }
 
   last = match ending {
     :flush => sensors.flush(name)
@@ -43,7 +45,7 @@ pub fn ending_reproduces_readings(
 
   if last is some(point) { stored.push(point) }
   prove every at, reading in channel.readings {
-    is_reproduced(stored, reading, channel.tolerance)
+    is_reproduced(stored, reading, channel.given_under[at].tolerance)
   } by {
     points_reproduce_readings(channel, stored, at)
   }
@@ -74,8 +76,9 @@ pub proof fn points_reproduce_readings(channel: Channel, points: [Reading], at: 
   require 0 <= at < channel.readings.size
 
   spec reading = channel.readings[at]
+  spec tolerance = channel.given_under[at].tolerance
 
-  claim is_reproduced(points, reading, channel.tolerance)
+  claim is_reproduced(points, reading, tolerance)
 
   next = points.find_where(point => point.time >= reading.time) else return
   if points[next].time == reading.time {
@@ -84,8 +87,8 @@ pub proof fn points_reproduce_readings(channel: Channel, points: [Reading], at: 
   }
 
   start = points[next - 1]
-  if not is_in_proved_range(start, reading, channel.tolerance) { return }
-  prove line_fits(start, points[next], reading, channel.tolerance)
+  if not is_in_proved_range(start, reading, tolerance) { return }
+  prove line_fits(start, points[next], reading, tolerance)
   prove line_at(start, points[next], reading.time).is_finite()
 }
 
@@ -137,7 +140,8 @@ pub fn overdue_flush_makes_no_extra_point(
 }
 
 // Take a user who has stored the keyframes that a track has returned so far. However they end it,
-// they then have keyframes that reproduce each group of each sample that it ever accepted.
+// they then have keyframes that reproduce each group of each sample that it ever accepted, within
+// the tolerance that the group had at the time.
 pub fn ending_reproduces_samples(
   edit objects: TrackThinner,
   name: Str,
@@ -149,8 +153,8 @@ pub fn ending_reproduces_samples(
 
   spec track = (old objects).track(name)
 
-  claim succeeds and every sample in track.samples {
-    every group in 0..track.groups.size { is_group_reproduced(stored, sample, track.groups, group) }
+  claim succeeds and every at, sample in track.samples {
+    is_sample_reproduced(stored, sample, track.given_under[at].groups)
   }
 
   last = match ending {
@@ -162,7 +166,7 @@ pub fn ending_reproduces_samples(
 
   if last is some(keyframe) { stored.push(keyframe) }
   prove every at, sample in track.samples {
-    every group in 0..track.groups.size { is_group_reproduced(stored, sample, track.groups, group) }
+    is_sample_reproduced(stored, sample, track.given_under[at].groups)
   } by {
     keyframes_reproduce_samples(track, stored, at)
   }
@@ -172,6 +176,10 @@ fn find_keyframe(keyframes: [(Text, Keyframe)], name: Str) -> Keyframe? {
   claim identical(result, keyframe_named(keyframes, name))
 
   keyframes[try keyframes.find_where(pair => pair.0 == name)].1
+}
+
+spec fn is_sample_reproduced(keyframes: [Keyframe], sample: Keyframe, groups: [Group]) -> Bool {
+  every group in 0..groups.size { is_group_reproduced(keyframes, sample, groups, group) }
 }
 
 // Whether `interpolate_track` gives back the sample's group at index `at`: exactly if the sample is
@@ -232,10 +240,9 @@ pub proof fn keyframes_reproduce_samples(track: Track, keyframes: [Keyframe], at
   require 0 <= at < track.samples.size
 
   spec sample = track.samples[at]
+  spec groups = track.given_under[at].groups
 
-  claim every group in 0..track.groups.size {
-    is_group_reproduced(keyframes, sample, track.groups, group)
-  }
+  claim is_sample_reproduced(keyframes, sample, groups)
 
   prove are_in_order(keyframes)
   next = keyframes.find_where(keyframe => keyframe.time >= sample.time) else return
@@ -244,15 +251,13 @@ pub proof fn keyframes_reproduce_samples(track: Track, keyframes: [Keyframe], at
   start = keyframes[next - 1]
   found = interpolate_track(keyframes, sample.time) else return
   prove every i in 0..track.size() {
-    is_value_reproduced(found[i], start.reading(i), sample.reading(i), track.channel(i).tolerance)
+    is_value_reproduced(found[i], start.reading(i), sample.reading(i), tolerance_of(track, at, i))
   } by {
     value_is_reproduced(track, keyframes, at, next, i)
   }
 
-  prove every group in 0..track.groups.size {
-    is_group_reproduced(keyframes, sample, track.groups, group)
-  } by {
-    group_is_reproduced(track, found, start, sample, group)
+  prove every group in 0..groups.size { is_group_reproduced(keyframes, sample, groups, group) } by {
+    group_is_reproduced(track, found, start, at, group)
   }
 }
 

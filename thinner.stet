@@ -153,6 +153,17 @@ pub fn Thinner.flush_overdue(edit self, now: Int) -> List<(Text, Reading)> {
 // under the old ones. The settings that it already has do nothing.
 pub fn Thinner.change_settings(edit self, name: Str, tolerance: F64, max_silence: Int) -> Reading?
     fails BadName | BadSetting {
+  claim succeeds == ((old @channels).has(name) and are_valid_settings(tolerance, max_silence))
+  claim (fails BadName.not_open) == not (old @channels).has(name)
+  claim never fails BadName.already_open
+  claim if fails BadSetting(problem) { problem.is_first_fault_of(tolerance, max_silence) }
+  claim if fails { identical(self, old self) }
+  claim if succeeds {
+    @channels[name].is_change_of(old @channels[name], tolerance, max_silence, result)
+  }
+
+  claim @only_changed(name, old self)
+
   edit channel = @channels.get(name) else fail BadName.not_open
   channel.change_settings(tolerance, max_silence)
 }

@@ -65,6 +65,9 @@ BadSample is Shown {
   }
 }
 
+// The settings that a sample was given under.
+internal data TrackSettings { groups: List<Group>, max_silence: Int }
+
 // One stream of samples. Those that it keeps are called keyframes.
 pub type Track {
   pub readonly groups: List<Group>,
@@ -74,6 +77,8 @@ pub type Track {
   // All that has gone in and come out. These are only for the claims, and take no memory.
   pub readonly samples: ProofOnly<List<Keyframe>> = proof_only([]),
   pub readonly keyframes: ProofOnly<List<Keyframe>> = proof_only([]),
+  // For each of the samples, the settings that the track had when it came.
+  internal readonly given_under: ProofOnly<List<TrackSettings>> = proof_only([]),
 }
   claim are_valid_track_settings(@groups, @max_silence)
   claim 1 <= @channels.size == value_count(@groups)
@@ -88,11 +93,17 @@ pub type Track {
   claim are_in_order(@keyframes) and are_in_order(@samples)
   claim identical(@keyframes.first(), @samples.first())
 
-  // Two keyframes with a sample between them are within the silent interval of each other.
+  // Each value of a sample was given to its channel under its part of that sample's settings.
+  claim @given_under.size == @samples.size
+  claim every channel in @channels { channel.given_under.size == @samples.size }
+  claim every at, settings in @given_under { was_shared_out(@channels, settings, at) }
+
+  // Two keyframes with a sample between them are within that sample's silent interval of each
+  // other.
   claim every next in 1..@keyframes.size {
-    every sample in @samples {
+    every at, sample in @samples {
       if @keyframes[next - 1].time < sample.time < @keyframes[next].time {
-        @keyframes[next].time - @keyframes[next - 1].time <= @max_silence
+        @keyframes[next].time - @keyframes[next - 1].time <= @given_under[at].max_silence
       }
     }
   }
@@ -156,6 +167,7 @@ pub fn Track.add(edit self, time: Int, values: [F64]) -> Keyframe? fails BadSamp
   latest = @channels[0].latest_time()
   if latest is some(previous) and time <= previous { fail :not_later(previous) }
 
+  spec settings = @settings()
   keyframe = if latest is none {
     some(Keyframe { time, values })
   } else if @would_end_segment(time, values) {
@@ -180,6 +192,7 @@ pub fn Track.add(edit self, time: Int, values: [F64]) -> Keyframe? fails BadSamp
   }
 
   @samples = proof_only(@samples + [Keyframe { time, values }])
+  @given_under = proof_only(@given_under + [settings])
   @keyframes = proof_only(if latest is none { @samples } else { @keyframes })
   keyframe
 }
@@ -220,6 +233,12 @@ pub fn Track.flush_overdue(edit self, now: Int) -> Keyframe? {
 // keyframe. The settings that it already has do nothing.
 pub fn Track.change_settings(edit self, tolerances: [F64], max_silence: Int) -> Keyframe?
     fails BadTrackChange {
+  claim succeeds == (old self).can_change_to(tolerances, max_silence)
+  claim if fails BadTrackChange(problem) { problem.is_true_of(old self, tolerances, max_silence) }
+  claim if fails { identical(self, old self) }
+  claim if succeeds { @is_change_of(old self, tolerances, max_silence, result) }
+  claim terminates
+
   if tolerances.size != @groups.size { fail :wrong_count(@groups.size) }
   if tolerances.find_where(tolerance => not is_valid_tolerance(tolerance)) is some(at) {
     fail :tolerance(at)
@@ -229,20 +248,48 @@ pub fn Track.change_settings(edit self, tolerances: [F64], max_silence: Int) -> 
   if @already_has(tolerances, max_silence) { return none }
 
   keyframe = @flush()
+  for at, edit group in @groups { group.tolerance = tolerances[at] }
+  proof same_sizes_same_count(old @groups, @groups)
   @max_silence = max_silence
-  var first = 0
-  for at, edit group in @groups {
-    group.tolerance = tolerances[at]
-    tolerance = group.tolerance_per_value()
-    for i in first..first + group.size { @channels[i].replace_settings(tolerance, max_silence) }
-    first += group.size
+  share_out(edit @channels, @groups, max_silence)
+  keyframe
+}
+
+// Gives each value's channel its part of its group's tolerance, and the silent interval.
+fn share_out(edit channels: [Channel], groups: [Group], max_silence: Int) {
+  proved require are_valid_track_settings(groups, max_silence), channels.size == value_count(groups)
+  proved require every channel in channels { channel.is_flushed() }
+
+  claim every at in 0..groups.size { is_shared_out(channels, groups, at) }
+  claim every i, channel in channels {
+    channel.max_silence == max_silence and channel.has_history_after(old channels[i], none)
   }
 
-  keyframe
+  var first = 0
+  for at, group in groups {
+    invariant first == first_value(groups, at)
+    invariant every done in 0..at { is_shared_out(channels[..first], groups, done) }
+    invariant every j in 0..first { channels[j].max_silence == max_silence }
+    invariant every j, channel in channels { channel.has_history_after(old channels[j], none) }
+
+    tolerance = group.tolerance_per_value()
+    spec before = channels
+    for i in first..first + group.size {
+      invariant every j in 0..first { identical(channels[j], before[j]) }
+      invariant every j in first..i { channels[j].has_settings(tolerance, max_silence) }
+      invariant every j, channel in channels { channel.has_history_after(old channels[j], none) }
+
+      channels[i].replace_settings(tolerance, max_silence)
+    }
+
+    first += group.size
+  }
 }
 
 fn Track.already_has(self, tolerances: [F64], max_silence: Int) -> Bool {
   proved require tolerances.size == @groups.size
+
+  claim result == @is_set_to(tolerances, max_silence)
 
   for at, group in @groups {
     if group.tolerance != tolerances[at] { return false }
@@ -295,6 +342,38 @@ spec fn is_shared_out(channels: [Channel], groups: [Group], at: Int) -> Bool {
   }
 }
 
+// The same, of the settings that the channels had for the sample at index `sample`.
+spec fn was_shared_out(channels: [Channel], settings: TrackSettings, sample: Int) -> Bool {
+  are_valid_track_settings(settings.groups, settings.max_silence)
+    and every channel in channels {
+      0 <= sample < channel.given_under.size
+        and channel.given_under[sample].max_silence == settings.max_silence
+    }
+    and every at, group in settings.groups {
+      first = first_value(settings.groups, at)
+      0 <= first and first + group.size <= channels.size and every i in first..first + group.size {
+        identical(
+          channels[i].given_under[sample].tolerance,
+          group.tolerance / F64(group.size).sqrt(),
+        )
+      }
+    }
+}
+
+spec fn have_same_sizes(groups: [Group], others: [Group]) -> Bool {
+  groups.size == others.size and every at, group in groups { group.size == others[at].size }
+}
+
+proof fn same_sizes_same_count(groups: [Group], others: [Group]) {
+  require have_same_sizes(groups, others)
+
+  claim value_count(groups) == value_count(others)
+
+  if groups.size > 0 {
+    same_sizes_same_count(groups[..groups.size - 1], others[..others.size - 1])
+  }
+}
+
 pub spec fn are_valid_track_settings(groups: [Group], max_silence: Int) -> Bool {
   groups.size > 0 and value_count(groups) <= 1024 and every group in groups {
     group.size >= 1 and are_valid_settings(group.tolerance, max_silence)
@@ -309,6 +388,25 @@ pub spec fn BadTrackSetting.is_true_of(self, groups: [Group], max_silence: Int) 
     :too_many_values => value_count(groups) > 1024
     :tolerance(at) => groups.get(at) is some(group) and not are_valid_settings(group.tolerance, 0)
     :max_silence => max_silence < 0
+  }
+}
+
+// Whether this is the first thing that's wrong with a change.
+pub spec fn BadTrackChange.is_true_of(
+  self,
+  track: Track,
+  tolerances: [F64],
+  max_silence: Int,
+) -> Bool {
+  match self {
+    :wrong_count(count) => count == track.groups.size and tolerances.size != count
+    :tolerance(at) => {
+      tolerances.size == track.groups.size
+        and 0 <= at < tolerances.size
+        and not are_valid_settings(tolerances[at], 0)
+        and every earlier in 0..at { are_valid_settings(tolerances[earlier], 0) }
+    }
+    :max_silence => track.can_change_to(tolerances, 0) and max_silence < 0
   }
 }
 
@@ -355,6 +453,21 @@ pub spec fn Track.has_settings(self, groups: [Group], max_silence: Int) -> Bool 
   identical(@groups, groups) and @max_silence == max_silence
 }
 
+internal spec fn Track.settings(self) -> TrackSettings {
+  TrackSettings { groups: @groups, max_silence: @max_silence }
+}
+
+pub spec fn Track.can_change_to(self, tolerances: [F64], max_silence: Int) -> Bool {
+  tolerances.size == @groups.size
+    and every tolerance in tolerances { are_valid_settings(tolerance, max_silence) }
+}
+
+spec fn Track.is_set_to(self, tolerances: [F64], max_silence: Int) -> Bool {
+  @max_silence == max_silence
+    and tolerances.size == @groups.size
+    and every at, group in @groups { group.tolerance == tolerances[at] }
+}
+
 spec fn Track.is_well_formed(self, values: [F64]) -> Bool {
   values.size == @size() and every value in values { value.is_finite() }
 }
@@ -382,6 +495,10 @@ pub spec fn Track.follows(self, before: Track, sample: Keyframe?, keyframe: Keyf
     and @size() == before.size()
     and identical(@samples, with_latest(before.samples, sample))
     and identical(@keyframes, with_latest(before.keyframes, keyframe))
+    and identical(
+      @given_under,
+      if sample is none { before.given_under } else { before.given_under + [before.settings()] },
+    )
 }
 
 pub spec fn with_latest(history: [Keyframe], latest: Keyframe?) -> [Keyframe] {
@@ -410,5 +527,27 @@ pub spec fn Track.is_overdue_flush_of(self, before: Track, now: Int, keyframe: K
     @is_flush_of(before, keyframe)
   } else {
     keyframe is none and identical(self, before)
+  }
+}
+
+// Whether this is the track `before`, after a change to these settings that returned `keyframe`.
+pub spec fn Track.is_change_of(
+  self,
+  before: Track,
+  tolerances: [F64],
+  max_silence: Int,
+  keyframe: Keyframe?,
+) -> Bool {
+  if before.is_set_to(tolerances, max_silence) {
+    keyframe is none and identical(self, before)
+  } else {
+    @is_set_to(tolerances, max_silence)
+      and have_same_sizes(@groups, before.groups)
+      and @size() == before.size()
+      and identical(keyframe, before.held_back())
+      and identical(@samples, before.samples)
+      and identical(@given_under, before.given_under)
+      and identical(@keyframes, with_latest(before.keyframes, keyframe))
+      and @is_flushed()
   }
 }

@@ -131,6 +131,21 @@ pub fn TrackThinner.change_settings(
   tolerances: [F64],
   max_silence: Int,
 ) -> Keyframe? fails BadTrackName | BadTrackChange {
+  claim succeeds
+    == ((old @tracks).get(name) is some(before) and before.can_change_to(tolerances, max_silence))
+  claim (fails BadTrackName.not_open) == not (old @tracks).has(name)
+  claim never fails BadTrackName.already_open
+  claim if fails BadTrackChange(problem) {
+    problem.is_true_of(old @tracks[name], tolerances, max_silence)
+  }
+
+  claim if fails { identical(self, old self) }
+  claim if succeeds {
+    @tracks[name].is_change_of(old @tracks[name], tolerances, max_silence, result)
+  }
+
+  claim @only_changed(name, old self)
+
   edit track = @tracks.get(name) else fail BadTrackName.not_open
   track.change_settings(tolerances, max_silence)
 }

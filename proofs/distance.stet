@@ -95,6 +95,13 @@ spec fn is_value_reproduced(found: F64, start: Reading, dropped: Reading, tolera
   (found - dropped.value).abs() <= tolerance + rounding
 }
 
+// The tolerance that the value at index `i` had when the sample at index `at` was given.
+spec fn tolerance_of(track: Track, at: Int, i: Int) -> F64 {
+  require 0 <= at < track.samples.size, 0 <= i < track.size()
+
+  track.channel(i).given_under[at].tolerance
+}
+
 // The value at index `i` of a dropped sample is read back as its own channel promises.
 proof fn value_is_reproduced(track: Track, keyframes: [Keyframe], at: Int, next: Int, i: Int) {
   require identical(keyframes, with_latest(track.keyframes, track.held_back()))
@@ -105,34 +112,36 @@ proof fn value_is_reproduced(track: Track, keyframes: [Keyframe], at: Int, next:
   spec sample = track.samples[at]
   spec start = keyframes[next - 1]
   spec channel = track.channel(i)
+  spec tolerance = tolerance_of(track, at, i)
 
   claim interpolate_track(keyframes, sample.time) is some(found)
-    and is_value_reproduced(found[i], start.reading(i), sample.reading(i), channel.tolerance)
+    and is_value_reproduced(found[i], start.reading(i), sample.reading(i), tolerance)
 
   end = keyframes[next]
   prove identical(channel.readings[at], sample.reading(i))
   prove identical(channel.points[next - 1], start.reading(i))
-  prove line_fits(start.reading(i), end.reading(i), sample.reading(i), channel.tolerance)
-  if not is_in_proved_range(start.reading(i), sample.reading(i), channel.tolerance) { return }
+  prove line_fits(start.reading(i), end.reading(i), sample.reading(i), tolerance)
+  if not is_in_proved_range(start.reading(i), sample.reading(i), tolerance) { return }
   prove line_at(start.reading(i), end.reading(i), sample.time).is_finite()
 }
 
-// If each value is, then the group at index `at` is within its tolerance by distance.
-proof fn group_is_reproduced(
-  track: Track,
-  found: [F64],
-  start: Keyframe,
-  sample: Keyframe,
-  at: Int,
-) {
-  require 0 <= at < track.groups.size
-  require found.size == start.values.size == sample.values.size == track.size()
+// If each value of the sample at index `at` is, then its group at index `which` is within its
+// tolerance by distance.
+proof fn group_is_reproduced(track: Track, found: [F64], start: Keyframe, at: Int, which: Int) {
+  require 0 <= at < track.samples.size, 0 <= which < track.given_under[at].groups.size
+  require found.size == start.values.size == track.size()
   require every i in 0..track.size() {
-    is_value_reproduced(found[i], start.reading(i), sample.reading(i), track.channel(i).tolerance)
+    is_value_reproduced(
+      found[i],
+      start.reading(i),
+      track.samples[at].reading(i),
+      tolerance_of(track, at, i),
+    )
   }
 
-  spec group = track.groups[at]
-  spec from = first_value(track.groups, at)
+  spec sample = track.samples[at]
+  spec group = track.given_under[at].groups[which]
+  spec from = first_value(track.given_under[at].groups, which)
   spec to = from + group.size
 
   claim 0 <= from <= to <= found.size
@@ -145,7 +154,7 @@ proof fn group_is_reproduced(
     prove every i in from..to {
       (found[i] - sample.values[i]).abs() <= value_limit(group.tolerance, group.size, scale)
     } by {
-      prove track.channel(i).tolerance == group.tolerance / F64(group.size).sqrt()
+      prove tolerance_of(track, at, i) == group.tolerance / F64(group.size).sqrt()
       channel_keeps_limit(start.values[i], sample.values[i], group.tolerance, group.size, scale)
     }
 
