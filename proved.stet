@@ -3,7 +3,7 @@
 
 part proofs/distance
 
-import ./channel as single { appended }
+import ./channel as single { appended, are_valid_settings }
 import ./door {
   clear_line_is_admitted, is_in_proved_range, line_at, line_clearly_fits, line_fits, slope_between,
   slope_fits, slope_is_in_range,
@@ -137,6 +137,72 @@ pub fn overdue_flush_makes_no_extra_point(
   _ = watched.flush_overdue(now)
   _ = watched.add(next.time, next.value)
   _ = left_alone.add(next.time, next.value)
+}
+
+// A change, whether or not it's refused, never lets in a reading that would put the points out of
+// order, and never keeps out one that wouldn't.
+pub fn change_keeps_channel_time(
+  edit channel: Channel,
+  tolerance: F64,
+  max_silence: Int,
+  latest: Reading,
+  next: Reading,
+) {
+  proved require channel.accepts(latest.time, latest.value), next.value.is_finite()
+
+  claim succeeds == (next.time > latest.time)
+
+  _ = channel.add(latest.time, latest.value)
+  _ = channel.change_settings(tolerance, max_silence) catch _ {}
+  _ = channel.add(next.time, next.value)
+}
+
+// Asking for the same settings with every reading costs nothing after the first time.
+pub fn repeated_change_makes_no_point(
+  edit channel: Channel,
+  tolerance: F64,
+  max_silence: Int,
+  next: Reading,
+) -> Reading? {
+  proved require are_valid_settings(tolerance, max_silence), channel.accepts(next.time, next.value)
+
+  claim succeeds and result is none
+
+  _ = channel.change_settings(tolerance, max_silence)
+  _ = channel.add(next.time, next.value)
+  channel.change_settings(tolerance, max_silence)
+}
+
+// These two say the same of a track.
+pub fn change_keeps_track_time(
+  edit track: Track,
+  tolerances: [F64],
+  max_silence: Int,
+  latest: Keyframe,
+  time: Int,
+) {
+  proved require track.accepts(latest.time, latest.values)
+
+  claim succeeds == (time > latest.time)
+
+  _ = track.add(latest.time, latest.values)
+  _ = track.change_settings(tolerances, max_silence) catch _ {}
+  _ = track.add(time, latest.values)
+}
+
+pub fn repeated_change_makes_no_keyframe(
+  edit track: Track,
+  tolerances: [F64],
+  max_silence: Int,
+  next: Keyframe,
+) -> Keyframe? {
+  proved require track.can_change_to(tolerances, max_silence), track.accepts(next.time, next.values)
+
+  claim succeeds and result is none
+
+  _ = track.change_settings(tolerances, max_silence)
+  _ = track.add(next.time, next.values)
+  track.change_settings(tolerances, max_silence)
 }
 
 // Take a user who has stored the keyframes that a track has returned so far. However they end it,
@@ -282,6 +348,21 @@ pub fn single_value_track_matches_channel(
     _ = track.flush()
     _ = channel.flush()
   }
+}
+
+// It's still so after both are given the same settings.
+pub fn single_value_track_changes_like_channel(
+  edit track: Track,
+  edit channel: Channel,
+  tolerance: F64,
+  max_silence: Int,
+) {
+  proved require is_twin(track, channel), are_valid_settings(tolerance, max_silence)
+
+  claim succeeds and is_twin(track, channel)
+
+  _ = track.change_settings([tolerance], max_silence)
+  _ = channel.change_settings(tolerance, max_silence)
 }
 
 spec fn is_twin(track: Track, channel: Channel) -> Bool {

@@ -542,6 +542,7 @@ pub spec fn Track.is_change_of(
     keyframe is none and identical(self, before)
   } else {
     @is_set_to(tolerances, max_silence)
+      and every at, group in @groups { identical(group.tolerance, tolerances[at]) }
       and have_same_sizes(@groups, before.groups)
       and @size() == before.size()
       and identical(keyframe, before.held_back())
