@@ -26,18 +26,19 @@ A time is an Int in any unit that you like, such as seconds, frames or `Clock.no
 
 | A Thinner's call | What it does |
 |-|-|
-| `open(name, tolerance, max_silence)` | Starts a channel. Its settings can't change until it's closed. For no limit on silence, pass `Int.max_value()`. |
+| `open(name, tolerance, max_silence)` | Starts a channel. For no limit on silence, pass `Int.max_value()`. |
 | `add(name, time, value)` | Takes a reading, and returns a point or none. Apart from the first, that's the reading *before* this one. |
 | `flush(name)` | Returns the reading that's held back, if there is one. The channel carries on from it. |
 | `flush_all()` | Flushes every channel, and returns `(name, point)` pairs. |
 | `flush_overdue(now)` | Does that for each channel whose latest point is more than `max_silence` old. Call it now and then if a sensor can go quiet. |
+| `change_settings(name, tolerance, max_silence)` | [Changes a channel's settings](#changing-settings), and returns the reading that it held back, if the change flushes one. |
 | `close(name)` | Flushes a channel and forgets it. |
 
-`add` fails with `BadReading` if the value isn't finite or the time isn't after the channel's latest, and you can carry on with the next reading. `open` fails with `BadSetting` if a setting is negative or isn't finite. A name that isn't open, or that's opened twice, is a `BadName`.
+`add` fails with `BadReading` if the value isn't finite or the time isn't after the channel's latest, and you can carry on with the next reading. `open` and `change_settings` fail with `BadSetting` if a setting is negative or isn't finite. A name that isn't open, or that's opened twice, is a `BadName`.
 
 You pass both the readings' times and the present time, so give `flush_overdue` a `now` by the readings' own clock. If readings arrive late, subtract their delay, or it makes extra points: with a delay beyond `max_silence`, it can keep every reading.
 
-`interpolate(points, time)` reads a value back from one channel's points. They have to be in order of time, which it doesn't check. If you'd rather keep a channel inside each of a game's objects than give it a name, use `Channel.new(tolerance, max_silence)`, which has `add`, `flush` and `flush_overdue`.
+`interpolate(points, time)` reads a value back from one channel's points. They have to be in order of time, which it doesn't check. If you'd rather keep a channel inside each of a game's objects than give it a name, use `Channel.new(tolerance, max_silence)`, which has `add`, `flush`, `flush_overdue` and `change_settings`.
 
 demo/main.stet logs a day in a greenhouse, with three sensors and a loose wire.
 
@@ -78,12 +79,13 @@ fn main() {
 }
 ```
 
-A Track has `add(time, values)`, `flush()` and `flush_overdue(now)`, which act as a channel's do. To name your tracks, use `TrackThinner.new()`. It has a Thinner's six calls, with `open(name, groups, max_silence)` and `add(name, time, values)`, and returns keyframes in place of points. Its names are apart from any Thinner's.
+A Track has `add(time, values)`, `flush()` and `flush_overdue(now)`, which act as a channel's do. To name your tracks, use `TrackThinner.new()`. It has a Thinner's seven calls, with `open(name, groups, max_silence)`, `add(name, time, values)` and `change_settings(name, tolerances, max_silence)`, and returns keyframes in place of points. Its names are apart from any Thinner's.
 
 | Failure | Its cases |
 |-|-|
 | `BadTrackSetting` | `no_groups`, `size(group)` for a size below 1, `too_many_values` for more than 1,024 in all, and `tolerance(group)` or `max_silence` for one that a channel would refuse. |
 | `BadSample` | The first that applies of `wrong_size(expected)`, `not_finite(value)` and `not_later(latest)`. Nothing changes, so you can carry on with the next sample. |
+| `BadTrackChange` | The first that applies of `wrong_count(expected)` for more or fewer tolerances than groups, `tolerance(group)` and `max_silence`. |
 | `BadTrackName` | `not_open` or `already_open`. |
 
 There `group` and `value` are indexes, from 0, of the first that's wrong.
@@ -92,7 +94,46 @@ There `group` and `value` are indexes, from 0, of the first that's wrong.
 
 A track holds each value to its group's tolerance divided by the square root of the group's size, and ends a segment when any value needs it to. That keeps the distance within the tolerance without remembering the skipped samples, though it can keep a sample that the distance alone wouldn't. So it's that part of the tolerance that should be a little above a sensor's step.
 
+## Changing settings
+`change_settings` gives a stream new settings, from its next reading or sample on. You can call it at any moment, even before the first. The stream carries on, and remembers its latest time.
+
+```stet
+import local/thinner { Reading, Thinner }
+
+fn main() {
+  var sensors = Thinner.new(), points = List<Reading>()
+  sensors.open("air", tolerance: 0.5, max_silence: 600)
+
+  for minute, degrees in [3.0, 3.25, 3.0, 3.0, 3.25, 3.0] {
+    is_frost_watch = minute >= 3
+    tolerance = if is_frost_watch { 0.1 } else { 0.5 }
+
+    // A change can return a point, which has to be stored like any other.
+    if sensors.change_settings("air", tolerance, 600) is some(point) { points.push(point) }
+    if sensors.add("air", minute * 60, degrees) is some(point) { points.push(point) }
+  }
+
+  if sensors.flush("air") is some(point) { points.push(point) }
+  Console.print("{points.map(point => point.time)}")  // [0, 120, 180, 240, 300]
+}
+```
+
+| On a | The call | It fails with |
+|-|-|-|
+| Channel | `change_settings(tolerance, max_silence)` | `BadSetting` |
+| Thinner | `change_settings(name, tolerance, max_silence)` | `BadName` or `BadSetting` |
+| Track | `change_settings(tolerances, max_silence)` | `BadTrackChange` |
+| TrackThinner | `change_settings(name, tolerances, max_silence)` | `BadTrackName` or `BadTrackChange` |
+
+A track takes one tolerance for each group, in order, as in `ship.track.change_settings([0.01, 2.0], 600)`. The groups' sizes stay as they are.
+
+- **A change flushes the stream,** and returns the point or keyframe that was held back, or none. That's the one extra that it can cost. So everything that you gave before it reads back within the old tolerance. As after any flush, the next segment starts there, so later points can fall elsewhere than they would have.
+- **The settings that a stream already has do nothing,** and return none, so you can make the call on every frame. They're compared exactly, so a tolerance that's worked out from a distance should move in steps. One that differs on every frame keeps every sample.
+- **A refused change changes nothing.** The reason is the first that applies of the name, the number of tolerances, a tolerance and the interval.
+
 ## What's proved
+Here a reading's or a sample's tolerance and `max_silence` are those that were in force when it was given.
+
 For any sequence of calls on a Channel or a Thinner:
 - After `flush`, `flush_all`, `close`, or a `flush_overdue` that finds the channel overdue, `interpolate` on the points that were returned gives every accepted reading back within the tolerance, plus rounding. That's at most 1e-29, plus 1e-14 of the sizes of the reading, the point before it and the tolerance. It's proved where those three are up to 1e30, whatever else is in the stream.
 - For values of any size, the line between two points has a slope that each reading dropped between them allows, with slopes worked out in floats.
@@ -101,20 +142,22 @@ For any sequence of calls on a Channel or a Thinner:
 - `flush_all` and `flush_overdue` list the reading that each flushed channel held back, once and under its name, and nothing else. `flush_overdue` leaves a channel alone unless it's overdue, and makes no extra point if `now` is no later than the channel's next reading.
 - No segment ends early. Apart from a channel's first reading, `add` returns a point only if the silent interval has run out, or the new reading's slope overflows or is outside those that a skipped reading allows. That's for any values, with slopes worked out in floats. Up to 1e30, it's also proved that a reading makes no point if the interval allows and its line is inside the tolerance of each skipped reading by more than rounding.
 - A reading is refused exactly when it isn't finite, doesn't advance its channel's time or names no open channel. `open` is refused exactly when the name is taken or a setting is bad, however many channels there are. A refusal gives a true reason, and changes nothing.
-- Opening, adding to, flushing or closing one channel leaves the others as they were.
+- `change_settings` is refused exactly when the name isn't open or a setting is bad. The reason is the first that applies, and nothing changes. The settings that a channel already has change nothing and return none. Any others become its settings, and it's flushed and returns the reading that it held back. No change alters which times it accepts.
+- Opening, adding to, changing, flushing or closing one channel leaves the others as they were.
 - Given points in order, `interpolate` has a value exactly from the first to the last, and gives each point's own value at its time. Between two points it gives the usual formula's value, unless that overflows.
-- Adding a reading always ends and allocates nothing, and nor do a Channel's flushes, so its memory never grows.
+- Adding a reading always ends and allocates nothing, and nor do a Channel's flushes and changes, so its memory never grows.
 - No call panics.
 
 For any sequence of calls on a Track or a TrackThinner:
 - After `flush`, `flush_all`, `close`, or a `flush_overdue` that finds the track overdue, `interpolate_track` on the keyframes that were returned gives every group of every accepted sample back within its tolerance by distance, plus rounding. That's at most 1e-26, plus 2e-11 of the tolerance and of the group's largest value in the sample and the keyframe before it. It's proved where those are up to 1e25, whatever else is in the track.
 - Keyframes are whole samples, exactly as given, and come once each and in order. After a flush they include the first sample and the last. Two in a row are more than `max_silence` apart only if no sample came between them.
 - Apart from a track's first sample, `add` returns a keyframe exactly when one is held back and some value's segment can't go on. That's by a channel's rule, with slopes worked out in floats, for the group's tolerance divided by the square root of its size.
-- A track of one value returns what a channel with the same settings does, given the same readings and calls of `flush`.
+- A track of one value returns what a channel with the same settings does, given the same readings, valid changes of settings and calls of `flush`.
 - A sample is refused exactly when it has the wrong number of values, has one that isn't finite, doesn't advance its track's time or names no open track. The reason is the first that applies. Opening is refused exactly when the name is taken or a setting is bad, with a true reason. A refusal changes nothing.
-- Every flush, and `close`, returns the sample that the track held back. `flush_all` and `flush_overdue` list each once, under its name, and `flush_overdue` leaves a track alone unless it's overdue. Opening, adding to, flushing or closing one track leaves the others as they were.
+- `change_settings` is refused exactly when the name isn't open, the number of tolerances is wrong or a setting is bad. The reason is the first that applies, with the first bad group, and nothing changes. The settings that a track already has change nothing and return none. Any others become its settings, with the same sizes, and it's flushed and returns the sample that it held back. No change alters which times it accepts.
+- Every flush, and `close`, returns the sample that the track held back. `flush_all` and `flush_overdue` list each once, under its name, and `flush_overdue` leaves a track alone unless it's overdue. Opening, adding to, changing, flushing or closing one track leaves the others as they were.
 - Given keyframes in order, `interpolate_track` gives each keyframe's own values at its time, and between two it works each value out by the function that `interpolate` uses. It gives none outside them, and between two with different numbers of values.
-- Adding a sample to a Track always ends. A track always holds exactly one fixed-size channel for each value, so its memory never grows.
+- Adding a sample to a Track always ends, and so does changing its settings. A track always holds exactly one fixed-size channel for each value, so its memory never grows.
 - No call panics.
 
 ## What's only tested
@@ -123,4 +166,4 @@ For any sequence of calls on a Track or a TrackThinner:
 - That a reading takes constant work, and a sample the same however long its track has run. test/constant_work.sh counts the built program's instructions, and the average for a reading may grow by at most 5% from a thousand readings to three million, or when they're far apart in time. It also checks that a name isn't searched for among 10,000 channels. It checks the same of a named track's samples, up to 200,000 of them. It needs valgrind, and is skipped without it.
 - A group's distance for values beyond 1e25, and a tighter bound on its rounding: the sum of what's tested for each of its values. That's checked in exact arithmetic. So is that a track's segment goes on while its line leaves every value within its part of the tolerance, as a distance and not as a slope.
 - Which reason is given when several of a track's settings are bad, and that a track of one value matches a channel through `flush_overdue` too.
-- That the two examples above print what they say, which test/readme.sh checks.
+- That the three examples above print what they say, which test/readme.sh checks.

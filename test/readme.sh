@@ -10,7 +10,7 @@ cd "$work"
 stet new . tool empty > /dev/null
 stet add "$package" local/thinner > /dev/null
 
-for example in 1 2; do
+for example in 1 2 3; do
   awk -v wanted=$example '/^```/ { inside = /stet/ && ++seen == wanted; next } inside' \
     "$package/README.md" > example.stet
   sed -n 's|.*Console\.print.*  // ||p' example.stet > expected
