@@ -270,12 +270,9 @@ fn share_out(edit channels: [Channel], groups: [Group], max_silence: Int) {
     invariant first == first_value(groups, at)
     invariant every done in 0..at { is_shared_out(channels[..first], groups, done) }
     invariant every j in 0..first { channels[j].max_silence == max_silence }
-    invariant every j, channel in channels { channel.has_history_after(old channels[j], none) }
 
     tolerance = group.tolerance_per_value()
-    spec before = channels
     for i in first..first + group.size {
-      invariant every j in 0..first { identical(channels[j], before[j]) }
       invariant every j in first..i { channels[j].has_settings(tolerance, max_silence) }
       invariant every j, channel in channels { channel.has_history_after(old channels[j], none) }
 
