@@ -3,7 +3,7 @@
 
 part proofs/distance
 
-import ./channel as single { appended, are_valid_settings }
+import ./channel as single { appended, are_valid_settings, is_in_order }
 import ./door {
   clear_line_is_admitted, is_in_proved_range, line_at, line_clearly_fits, line_fits, slope_between,
   slope_fits, slope_is_in_range,
@@ -90,6 +90,11 @@ pub proof fn points_reproduce_readings(channel: Channel, points: [Reading], at: 
   if not is_in_proved_range(start, reading, tolerance) { return }
   prove line_fits(start, points[next], reading, tolerance)
   prove line_at(start, points[next], reading.time).is_finite()
+
+  // So `interpolate` works the value out by the usual formula.
+  prove is_in_order(points)
+  prove interpolate(points, reading.time) is some(value)
+    and value == line_at(start, points[next], reading.time)
 }
 
 // A reading costs the user no point if the silent interval allows, and the line to it from the
