@@ -127,38 +127,53 @@ fn main() {
 
 A track takes one tolerance for each group, in order, as in `ship.track.change_settings([0.01, 2.0], 600)`. The groups' sizes stay as they are.
 
-- **A change flushes the stream,** and returns the point or keyframe that was held back, or none. That's the one extra that it can cost. So everything that you gave before it reads back within the old tolerance. As after any flush, the next segment starts there, so later points can fall elsewhere than they would have.
+- **A change flushes the stream,** and returns the point or keyframe that was held back, or none. So everything that you gave before it reads back within the old tolerance. That's the only point that the change itself makes, but the total can grow by more. As after any flush, the next segment starts there, so later points can fall elsewhere. On noisy data that usually costs a point or none, but on an exactly repeating pattern it has doubled the number kept.
 - **The settings that a stream already has do nothing,** and return none, so you can make the call on every frame. They're compared exactly, so a tolerance that's worked out from a distance should move in steps. One that differs on every frame keeps every sample.
 - **A refused change changes nothing.** The reason is the first that applies of the name, the number of tolerances, a tolerance and the interval.
 
 ## What's proved
-Here a reading's or a sample's tolerance and `max_silence` are those that were in force when it was given.
+These hold for any sequence of calls, on channels and tracks, named or not. What they say of channels, readings and points goes for tracks, samples and keyframes too, unless they say otherwise.
 
-For any sequence of calls on a Channel or a Thinner:
-- After `flush`, `flush_all`, `close`, or a `flush_overdue` that finds the channel overdue, `interpolate` on the points that were returned gives every accepted reading back within the tolerance, plus rounding. That's at most 1e-29, plus 1e-14 of the sizes of the reading, the point before it and the tolerance. It's proved where those three are up to 1e30, whatever else is in the stream.
-- For values of any size, the line between two points has a slope that each reading dropped between them allows, with slopes worked out in floats.
-- Points are real readings, and come once each and in order. After a flush they include the first reading and the last.
+They speak of one channel, from its opening to its closing. A name that's opened again is a new channel, whose times can overlap the old one's. A reading's tolerance and `max_silence` are those that were in force when it was given.
+
+**Reading back**
+- If you store every point that any call returns, then after a flush `interpolate` gives every accepted reading back within its tolerance, plus rounding. `interpolate_track` does the same for each group, by distance. A flush here is `flush`, `flush_all`, `close`, or a `flush_overdue` that finds the channel overdue.
+- Given points in order, `interpolate` gives each point's own value at its time, and none before the first or after the last. Between two points it gives the value on the straight line, as worked out in floats, unless that overflows. `interpolate_track` does that for each value, and gives none between keyframes with different numbers of values.
+
+Reading back within the tolerance is proved only where the reading, the point before it and the tolerance are no larger than the limit below. Other values in the stream can be of any size.
+
+| For a | The limit | Rounding adds at most |
+|-|-|-|
+| channel | 1e30 | 1e-14 × (the reading + the point before it + the tolerance) + 1e-29 |
+| track's group | 1e25 | 2e-11 × (its largest value in the sample or the keyframe before it + the tolerance) + 1e-26 |
+
+The table ignores signs. Beyond the limit, it's proved only that a line's slope, as worked out in floats, fits each reading that it skips.
+
+**Which readings are kept**
+- Points are real readings, exactly as given, and come once each and in order. After a flush they include the first reading and the last.
 - Two points in a row are more than `max_silence` apart only if no reading came between them.
-- `flush_all` and `flush_overdue` list the reading that each flushed channel held back, once and under its name, and nothing else. `flush_overdue` leaves a channel alone unless it's overdue, and makes no extra point if `now` is no later than the channel's next reading.
-- No segment ends early. Apart from a channel's first reading, `add` returns a point only if the silent interval has run out, or the new reading's slope overflows or is outside those that a skipped reading allows. That's for any values, with slopes worked out in floats. Up to 1e30, it's also proved that a reading makes no point if the interval allows and its line is inside the tolerance of each skipped reading by more than rounding.
-- A reading is refused exactly when it isn't finite, doesn't advance its channel's time or names no open channel. `open` is refused exactly when the name is taken or a setting is bad, however many channels there are. A refusal gives a true reason, and changes nothing.
-- `change_settings` is refused exactly when the name isn't open or a setting is bad. The reason is the first that applies, and nothing changes. The settings that a channel already has change nothing and return none. Any others become its settings, and it's flushed and returns the reading that it held back. No change alters which times it accepts.
-- Opening, adding to, changing, flushing or closing one channel leaves the others as they were.
-- Given points in order, `interpolate` has a value exactly from the first to the last, and gives each point's own value at its time. Between two points it gives the usual formula's value, unless that overflows.
-- Adding a reading always ends and allocates nothing, and nor do a Channel's flushes and changes, so its memory never grows.
-- No call panics.
+- No segment ends early. After the first reading, `add` returns a point only if the silent interval has run out, or the line to the new reading doesn't fit one that it would skip. A track's line has to fit each value within its group's tolerance divided by the square root of the group's size.
+- Whether a line fits is judged by its slope, in floats, and a slope that overflows never fits. For a channel whose values and tolerance are up to 1e30, a line fits whenever it passes each skipped reading inside the tolerance by more than rounding.
+- A track of one value keeps what a channel with the same settings does, given the same readings, changes of settings and calls of `flush`.
 
-For any sequence of calls on a Track or a TrackThinner:
-- After `flush`, `flush_all`, `close`, or a `flush_overdue` that finds the track overdue, `interpolate_track` on the keyframes that were returned gives every group of every accepted sample back within its tolerance by distance, plus rounding. That's at most 1e-26, plus 2e-11 of the tolerance and of the group's largest value in the sample and the keyframe before it. It's proved where those are up to 1e25, whatever else is in the track.
-- Keyframes are whole samples, exactly as given, and come once each and in order. After a flush they include the first sample and the last. Two in a row are more than `max_silence` apart only if no sample came between them.
-- Apart from a track's first sample, `add` returns a keyframe exactly when one is held back and some value's segment can't go on. That's by a channel's rule, with slopes worked out in floats, for the group's tolerance divided by the square root of its size.
-- A track of one value returns what a channel with the same settings does, given the same readings, valid changes of settings and calls of `flush`.
-- A sample is refused exactly when it has the wrong number of values, has one that isn't finite, doesn't advance its track's time or names no open track. The reason is the first that applies. Opening is refused exactly when the name is taken or a setting is bad, with a true reason. A refusal changes nothing.
-- `change_settings` is refused exactly when the name isn't open, the number of tolerances is wrong or a setting is bad. The reason is the first that applies, with the first bad group, and nothing changes. The settings that a track already has change nothing and return none. Any others become its settings, with the same sizes, and it's flushed and returns the sample that it held back. No change alters which times it accepts.
-- Every flush, and `close`, returns the sample that the track held back. `flush_all` and `flush_overdue` list each once, under its name, and `flush_overdue` leaves a track alone unless it's overdue. Opening, adding to, changing, flushing or closing one track leaves the others as they were.
-- Given keyframes in order, `interpolate_track` gives each keyframe's own values at its time, and between two it works each value out by the function that `interpolate` uses. It gives none outside them, and between two with different numbers of values.
-- Adding a sample to a Track always ends, and so does changing its settings. A track always holds exactly one fixed-size channel for each value, so its memory never grows.
+**Flushing and changing settings**
+- Every flush returns the reading that the channel held back, if there is one. `flush_all` and `flush_overdue` list each once, under its name, and list nothing else.
+- `flush_overdue` leaves a channel alone unless it's overdue. For a channel, it makes no extra point if `now` is no later than the next reading. That last part isn't proved for a track.
+- `change_settings` flushes the channel, returns the reading that it held back and applies the new settings. A track's groups keep their sizes. Nothing bounds how many more points [come later](#changing-settings) because of that flush.
+- The settings that a channel already has change nothing, and return none.
+- No change of settings alters which times a channel accepts.
+
+**Refusals**
+- A reading is refused exactly when its name isn't open, it has the wrong number of values for its track, a value isn't finite, or its time isn't after the latest. The reason is the first of those that applies.
+- A change is refused exactly when its name isn't open, it has the wrong number of tolerances for its track, a tolerance is bad, or the interval is. The reason is the first of those that applies, with the first bad group.
+- Opening is refused exactly when the name is taken or a setting is bad, however many are open, and the reason is a true one.
+- A refusal changes nothing.
+
+**Safety and memory**
+- Opening, adding to, changing, flushing or closing one channel leaves the others as they were.
 - No call panics.
+- A channel's memory never grows, since adding to, flushing or changing a Channel allocates nothing, and nor does a Thinner's `add`. A track's calls do allocate, and it's proved only that a track always holds exactly one such channel for each value.
+- Adding to a channel or to a Track always ends, and so does changing a Track's settings. How long a call takes isn't proved.
 
 ## What's only tested
 - The tolerance for values beyond 1e30, up to the largest float, and a tighter bound on rounding: about 2e-15 in place of 1e-14, and 2e-300 in place of 1e-29. These are checked in exact arithmetic, both on the lines between the points and on what `interpolate` gives back. So is that a segment ends only where its line would miss a reading, or come within rounding of that, or where values are too far apart to subtract.
