@@ -19,3 +19,26 @@ README.md or NOTES.md allows each of these, so I don't count them as bugs. The f
 5. **Two other ways to keep every reading, with no warning.** One is alternating 20.0 and 20.1 at a tolerance of 0.1, which keeps 1,000 of 1,000. The other is calling `flush_overdue` with a clock that's more than `max_silence` ahead of the readings.
 
 NOTES.md's two cases of rounding, a point of 1e20 that swamps a reading of 20 and a slope that underflows, happen as it says. I made them only with times 1e17 or more apart, so they're unlikely to hurt anyone.
+
+## 2027-01-06, at 8bb642c
+**No bug found.** This looked where the review above didn't, and its five points still stand.
+
+### What I tried
+All of it went through programs that had added the package.
+- **The ticket's seven cases,** written out afresh. Each gives what the ticket says.
+- **Older programs.** The same callers were built against this version, the one before changes of settings (e6be6c1) and, for channels, the one before tracks (4fe5adf). They compiled unchanged, and over a million mixed calls gave the same points, values read back and messages. They ran within 0.2% of the same number of instructions.
+- **Other builds.** Those callers give the same answers in development, plain, release, JavaScript and Wasm builds. The package's own `stet release` passes.
+- **Known answers.** 3,000 streams made of 20 straight pieces kept exactly their corners: as a channel and as a track at tolerance 0, and as a channel with nanosecond timestamps and a large offset.
+- **One argument changed,** on 3,000 streams full of ties. The same readings are kept if the values are negated, offset, or scaled along with the tolerance, if the times are moved to either end of an Int or given in another unit, and if a track's groups are swapped.
+- **A track that's watched or rolled back.** `flush_overdue` at every tick made no extra keyframe, which README.md says isn't proved. Nor did copying a track, using it and putting the copy back.
+- **A faulty sensor,** with error values such as 3.4e38 and outages of up to 30 days in nanoseconds. The good readings all read back within the tolerance.
+- **Size.** 4 million reads from lists of a million points or keyframes took 0.3 s. 10,000 named tracks, changed and sampled on each of 1,000 frames, took 1 s. `flush_overdue` isn't slowed by 300,000 names that were closed. Memory didn't grow over 5 million readings mixed with changes and refusals, in a development build either.
+- **Misuse.** It doesn't compile if a caller ignores a returned point without saying so, or writes a track's settings directly. Opening a track with several faults gives the reason that NOTES.md says.
+
+### For the owner to decide
+Nothing in SPEC.md, README.md or NOTES.md rules these out, so I don't count them as bugs. The first matters most.
+1. **A program with `must not panic` can't release README.md's track example.** Put that line above the example and run `stet release`. It fails with four `unproved` errors, which say that `Track.new`, `add`, `flush` and `interpolate_track` may panic inside track.stet. README.md lists "No call panics" as proved, so a user would expect it to pass. It is proved in the package, and I saw no panic, but neither `stet prove deps` nor `--thorough` carried that over to a program with named tracks. It was the same at e6be6c1. A program with only channels does release, and so does the example with `must only panic explicitly`, or with no such line.
+2. **Noise on both sides of a steady value needs a tolerance for its whole swing.** A sensor that gives 19.9, 20.0 or 20.1 at random kept 403 of 1,000 readings at a tolerance of 0.11, and 2 at 0.21. That follows from SPEC.md, since lines start at real readings. But README.md only advises a little more than the sensor's step, which is enough for flicker between two values.
+3. **An outage reads back as if it were data.** Give 20 at times 0 to 100, but NaN from 11 to 89, which is refused. Time 50 reads back as 20. With a silent interval of 10, the points at 10 and 90 show the gap, though `interpolate` still draws a line across it. With no limit, only 0 and 100 are kept, and nothing shows that the sensor was down.
+4. **Thinning stored points again doubles the error.** Points that were thinned a second time at the same tolerance missed an original reading by twice that tolerance. README.md doesn't warn someone who compacts an old log.
+5. **Saving and printing take some work.** A Channel can't be written as JSON, so one can't be carried over a restart that way (see point 3 of the review above). `json.encode(points)` doesn't compile either, though points and keyframes inside the caller's own `is Json` record are written, and the points read back. A Reading can go in a string, but a Keyframe can't.
