@@ -1,6 +1,6 @@
 #!/bin/sh
-# Runs each of README.md's examples as a user would, in a program that has added this package. What
-# it prints has to match the comments on the lines that print.
+# Releases each of README.md's examples as a user would, in a program that has added this package
+# and must not panic. What it prints has to match the comments on the lines that print.
 set -eu
 
 package=$PWD
@@ -11,10 +11,12 @@ stet new . tool empty > /dev/null
 stet add "$package" local/thinner > /dev/null
 
 for example in 1 2 3; do
+  printf 'must not panic\n\n' > example.stet
   awk -v wanted=$example '/^```/ { inside = /stet/ && ++seen == wanted; next } inside' \
-    "$package/README.md" > example.stet
+    "$package/README.md" >> example.stet
   sed -n 's|.*Console\.print.*  // ||p' example.stet > expected
   [ -s expected ]
-  stet run example.stet > printed
+  stet release example.stet -o out/example
+  out/example > printed
   diff expected printed
 done
