@@ -1,0 +1,29 @@
+#!/bin/sh
+# Checks that a program that must not panic can be released, whichever calls it makes.
+set -eu
+
+package=$PWD
+work=$(mktemp -d)
+trap 'rm -rf "$work"' EXIT
+
+# A guard that only the claims rule out passes here, but can get a caller's release refused,
+# depending on its mix of calls. So there must be none to list.
+stet check -v thinner.stet > "$work/guards"
+diff /dev/null "$work/guards"
+
+cd "$work"
+stet new . tool empty > /dev/null
+stet add "$package" local/thinner > /dev/null
+sed 's|^import thinner|import local/thinner|' "$package/test/callers/every_call.stet" > caller.stet
+stet release caller.stet -o out/caller
+out/caller > printed
+diff - printed << 'END'
+[0, 10, 20, 70]
+0.5
+[0, 10, 20, 70, 80, 90]
+0.5
+[0, 10, 20, 70]
+[0.5, 1, 1.5]
+[0, 10, 20, 70, 80, 90]
+[0.5, 1, 1.5]
+END
