@@ -43,7 +43,7 @@ pub type Channel {
   pub readonly points: ProofOnly<List<Reading>> = proof_only([]),
   // For each of the readings, the settings that the channel had when it came.
   internal readonly given_under: ProofOnly<List<Settings>> = proof_only([]),
-}
+} where if held is some(latest) { anchor is some(start) and start.time < latest.time }
   claim @tolerance.is_finite() and @tolerance >= 0.0
   claim every reading in @readings { reading.value.is_finite() }
   claim @given_under.size == @readings.size
@@ -99,6 +99,15 @@ pub fn Channel.new(tolerance: F64, max_silence: Int) -> Channel fails BadSetting
   }
 
   check_settings(tolerance, max_silence)
+  Channel.with_valid_settings(tolerance, max_silence)
+}
+
+// A track calls this for each of its groups, once it has checked its own settings.
+internal fn Channel.with_valid_settings(tolerance: F64, max_silence: Int) -> Channel {
+  proved require are_valid_settings(tolerance, max_silence)
+
+  claim result.latest_time() is none
+
   Channel { tolerance, max_silence }
 }
 
@@ -120,6 +129,9 @@ pub fn Channel.add(edit self, time: Int, value: F64) -> Reading? fails BadReadin
 
   claim if succeeds and (old self).would_end_segment(Reading { time, value }) { result is not none }
 
+  // The claims above imply these two, which are short enough to remove a track's guards.
+  claim if value.is_finite() and (old self).is_before(time) { succeeds }
+  claim if succeeds { @latest_time() == time }
   claim never allocates
 
   if not value.is_finite() { fail :not_finite }
@@ -162,6 +174,7 @@ pub fn Channel.add(edit self, time: Int, value: F64) -> Reading? fails BadReadin
 // Returns the latest reading as a point, unless it's one already. The channel carries on from it.
 pub fn Channel.flush(edit self) -> Reading? {
   claim @is_flush_of(old self, result)
+  claim @held is none and @latest_time() == (old self).latest_time()
   claim never allocates
 
   point = try @held.take()
@@ -203,6 +216,7 @@ internal fn Channel.replace_settings(edit self, tolerance: F64, max_silence: Int
   proved require @is_flushed(), are_valid_settings(tolerance, max_silence)
 
   claim @has_settings(tolerance, max_silence) and @has_history_after(old self, none)
+  claim @latest_time() == (old self).latest_time()
 
   @tolerance = tolerance
   @max_silence = max_silence
@@ -215,9 +229,16 @@ internal fn Channel.is_overdue(self, now: Int) -> Bool {
 
 internal fn Channel.latest_time(self) -> Int? { (@held else @anchor)?.time }
 
+// Whether every reading so far came before `time`.
+internal fn Channel.is_before(self, time: Int) -> Bool {
+  latest = @latest_time() else return true
+  latest < time
+}
+
 // Whether `add` would end the current segment if it were given `next`. A track asks all of its
 // channels before it changes any.
 internal fn Channel.would_end_segment(self, next: Reading) -> Bool {
+  require @is_before(next.time)
   proved require @accepts(next.time, next.value)
 
   claim result == (not @is_flushed() and not @can_reach(next))

@@ -14,7 +14,7 @@ pub fn Door.wide_open() -> Door { Door { lowest: -F64.max_value(), highest: F64.
 
 // Returns the door that's left if `skipped` has to be within `tolerance` of the line too.
 pub fn Door.narrowed(self, start: Reading, skipped: Reading, tolerance: F64) -> Door {
-  proved require is_span(start.time, skipped.time)
+  require is_span(start.time, skipped.time)
 
   // Times are subtracted as integers, since floats can't tell large timestamps apart.
   run = F64(skipped.time - start.time)
@@ -28,15 +28,15 @@ pub fn Door.narrowed(self, start: Reading, skipped: Reading, tolerance: F64) -> 
 // Whether the line from `start` to `end` fits all that was skipped. The textbook method only asks
 // whether some line does, and that's how it overshoots the tolerance.
 pub fn Door.admits(self, start: Reading, end: Reading) -> Bool {
-  proved require is_span(start.time, end.time)
+  require is_span(start.time, end.time)
 
   @lowest <= (end.value - start.value) / F64(end.time - start.time) <= @highest
 }
 
-// Claims are written in terms of these definitions, which are never compiled.
-
 // Whether `to` is after `from`, by no more than an Int holds.
-pub spec fn is_span(from: Int, to: Int) -> Bool { 0 < to - from <= Int.max_value() }
+pub fn is_span(from: Int, to: Int) -> Bool { 0 < i128(to) - i128(from) <= Int.max_value() }
+
+// Claims are written in terms of these definitions, which are never compiled.
 
 // The value at `time` on the straight line through two readings.
 pub spec fn line_at(start: Reading, end: Reading, time: Int) -> F64 {

@@ -3,6 +3,9 @@
 
 pub module
 
+// A caller that says this too has to prove our guards again, and can't count on our longer claims
+// for that. So each guard follows from a `where`, a `require` or a short claim, even where a longer
+// one says the same. test/no_panics.sh checks that.
 must not panic
 
 import ./channel as single { are_valid_settings, is_in_order }

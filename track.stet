@@ -13,7 +13,9 @@ pub data Keyframe { time: Int, values: List<F64> }
 
 // One of its values, as that value's own channel sees it.
 internal fn Keyframe.reading(self, i: Int) -> Reading {
-  proved require 0 <= i < @values.size
+  require 0 <= i < @values.size
+
+  claim result.time == @time
 
   Reading { time: @time, value: @values[i] }
 }
@@ -74,15 +76,24 @@ pub type Track {
   pub readonly max_silence: Int,
   // One for each value. When any of them has to end its segment, they all do.
   channels: List<Channel>,
+  // For each group, the index just past its last value.
+  group_ends: List<Size>,
+  // The time of the latest sample, which is every channel's too.
+  latest_time: Int? = none,
   // All that has gone in and come out. These are only for the claims, and take no memory.
   pub readonly samples: ProofOnly<List<Keyframe>> = proof_only([]),
   pub readonly keyframes: ProofOnly<List<Keyframe>> = proof_only([]),
   // For each of the samples, the settings that the track had when it came.
   internal readonly given_under: ProofOnly<List<TrackSettings>> = proof_only([]),
 }
+  where channels.size >= 1,
+    every channel in channels { channel.latest_time() == latest_time },
+    group_ends.size == groups.size,
+    every end in group_ends { end <= channels.size }
   claim are_valid_track_settings(@groups, @max_silence)
   claim 1 <= @channels.size == value_count(@groups)
   claim every at in 0..@groups.size { is_shared_out(@channels, @groups, at) }
+  claim are_ends_of(@group_ends, @groups)
   claim every sample in @samples { sample.values.size == @channels.size }
   claim every keyframe in @keyframes { keyframe.values.size == @channels.size }
 
@@ -134,19 +145,20 @@ pub fn Track.new(groups: [Group], max_silence: Int) -> Track fails BadTrackSetti
 
   if max_silence < 0 { fail :max_silence }
 
-  var channels = List<Channel>()
+  var channels = List<Channel>(), group_ends = List<Size>()
   for at, group in groups {
+    invariant group_ends.size == at <= channels.size
+    invariant every end in group_ends { end <= channels.size }
+    invariant every made in channels { made.latest_time() is none }
     invariant channels.size == value_count(groups[..at])
     invariant every done in 0..at { is_shared_out(channels, groups, done) }
 
-    channel = Channel.new(group.tolerance_per_value(), max_silence) catch _ {
-      panic("the settings were checked")
-    }
-
+    channel = Channel.with_valid_settings(group.tolerance_per_value(), max_silence)
     channels.grow_by(group.size, channel)
+    group_ends.push(channels.size)
   }
 
-  Track { groups, max_silence, channels }
+  Track { groups, max_silence, channels, group_ends }
 }
 
 // Takes a sample, and returns a keyframe to keep if there is one. Apart from the very first, that's
@@ -164,7 +176,7 @@ pub fn Track.add(edit self, time: Int, values: [F64]) -> Keyframe? fails BadSamp
 
   if values.size != @channels.size { fail :wrong_size(@channels.size) }
   if values.find_where(value => not value.is_finite()) is some(at) { fail :not_finite(at) }
-  latest = @channels[0].latest_time()
+  latest = @latest_time
   if latest is some(previous) and time <= previous { fail :not_later(previous) }
 
   spec settings = @settings()
@@ -191,6 +203,7 @@ pub fn Track.add(edit self, time: Int, values: [F64]) -> Keyframe? fails BadSamp
     _ = channel.add(time, values[i]) catch _ { panic("the sample was checked") }
   }
 
+  @latest_time = time
   @samples = proof_only(@samples + [Keyframe { time, values }])
   @given_under = proof_only(@given_under + [settings])
   @keyframes = proof_only(if latest is none { @samples } else { @keyframes })
@@ -201,7 +214,7 @@ pub fn Track.add(edit self, time: Int, values: [F64]) -> Keyframe? fails BadSamp
 pub fn Track.flush(edit self) -> Keyframe? {
   claim @is_flush_of(old self, result)
 
-  time = try @channels[0].latest_time()
+  time = try @latest_time
   var values = List<F64>()
   for i, edit channel in @channels {
     invariant @channels.size == (old @channels).size and values.size == i
@@ -251,12 +264,14 @@ pub fn Track.change_settings(edit self, tolerances: [F64], max_silence: Int) -> 
   for at, edit group in @groups { group.tolerance = tolerances[at] }
   proof same_sizes_same_count(old @groups, @groups)
   @max_silence = max_silence
-  share_out(edit @channels, @groups, max_silence)
+  share_out(edit @channels, @groups, @group_ends, max_silence)
   keyframe
 }
 
 // Gives each value's channel its part of its group's tolerance, and the silent interval.
-fn share_out(edit channels: [Channel], groups: [Group], max_silence: Int) {
+fn share_out(edit channels: [Channel], groups: [Group], ends: [Size], max_silence: Int) {
+  require ends.size == groups.size, every end in ends { end <= channels.size }
+  proved require are_ends_of(ends, groups)
   proved require are_valid_track_settings(groups, max_silence), channels.size == value_count(groups)
   proved require every channel in channels { channel.is_flushed() }
 
@@ -272,19 +287,19 @@ fn share_out(edit channels: [Channel], groups: [Group], max_silence: Int) {
     invariant every j in 0..first { channels[j].max_silence == max_silence }
 
     tolerance = group.tolerance_per_value()
-    for i in first..first + group.size {
+    for i in first..ends[at] {
       invariant every j in first..i { channels[j].has_settings(tolerance, max_silence) }
       invariant every j, channel in channels { channel.has_history_after(old channels[j], none) }
 
       channels[i].replace_settings(tolerance, max_silence)
     }
 
-    first += group.size
+    first = ends[at]
   }
 }
 
 fn Track.already_has(self, tolerances: [F64], max_silence: Int) -> Bool {
-  proved require tolerances.size == @groups.size
+  require tolerances.size == @groups.size
 
   claim result == @is_set_to(tolerances, max_silence)
 
@@ -296,6 +311,7 @@ fn Track.already_has(self, tolerances: [F64], max_silence: Int) -> Bool {
 }
 
 fn Track.would_end_segment(self, time: Int, values: [F64]) -> Bool {
+  require values.size == @channels.size, every channel in @channels { channel.is_before(time) }
   proved require @accepts(time, values)
 
   claim result == (not @is_flushed() and not @can_reach(time, values))
@@ -327,6 +343,10 @@ pub spec fn first_value(groups: [Group], at: Int) -> Int {
   require 0 <= at <= groups.size
 
   value_count(groups[..at])
+}
+
+spec fn are_ends_of(ends: [Size], groups: [Group]) -> Bool {
+  ends.size == groups.size and every at, end in ends { end == first_value(groups, at + 1) }
 }
 
 // Whether each value of the group at index `at` has a channel, with the group's tolerance divided
