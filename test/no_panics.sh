@@ -20,10 +20,14 @@ out/caller > printed
 diff - printed << 'END'
 [0, 10, 20, 70]
 0.5
+Reading { time: 70, value: 3 }
 [0, 10, 20, 70, 80, 90]
 0.5
+Reading { time: 90, value: 5 }
 [0, 10, 20, 70]
 [0.5, 1, 1.5]
+Keyframe { time: 70, values: [3, 2, 3] }
 [0, 10, 20, 70, 80, 90]
 [0.5, 1, 1.5]
+Keyframe { time: 90, values: [5, 2, 3] }
 END

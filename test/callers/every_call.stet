@@ -1,8 +1,9 @@
-// Makes every call that the package offers, with no claims or proofs of its own. test/no_panics.sh
-// releases it as a separate program.
+// Makes every call that the package offers, and saves and prints what they return, with no claims
+// or proofs of its own. test/no_panics.sh releases it as a separate program.
 
 must not panic
 
+import json
 import thinner {
   Channel, Group, Keyframe, Reading, Thinner, Track, TrackThinner, interpolate, interpolate_track,
 }
@@ -10,14 +11,18 @@ import thinner {
 const groups = [Group { size: 2, tolerance: 0.5 }, Group { size: 1, tolerance: 1.0 }]
 
 fn main() {
-  for points in [lone_channel(), named_channel()] {
+  for kept in [lone_channel(), named_channel()] {
+    points = json.decode<List<Reading>>(json.encode(kept))
     Console.print("{points.map(point => point.time)}")
     if interpolate(points, 5) is some(value) { Console.print("{value}") }
+    if kept.last() is some(last) { Console.print("{json.decode<Reading>(json.encode(last))}") }
   }
 
-  for keyframes in [lone_track(), named_track()] {
+  for kept in [lone_track(), named_track()] {
+    keyframes = json.decode<List<Keyframe>>(json.encode(kept))
     Console.print("{keyframes.map(keyframe => keyframe.time)}")
     if interpolate_track(keyframes, 5) is some(values) { Console.print("{values}") }
+    if kept.last() is some(last) { Console.print("{json.decode<Keyframe>(json.encode(last))}") }
   }
 }
 
