@@ -16,6 +16,7 @@
 10. A change of settings applies from the next reading or sample on, and makes at most one point or keyframe, which it hands me. Giving a stream the settings that it already has does nothing at all.
 11. A change is refused for the first that applies of: a name that isn't open, the wrong number of tolerances for a track, a tolerance that opening would refuse (the first group's, if several), and an interval that opening would refuse.
 12. A program that begins with `must not panic` can be released whichever calls it makes, with no claims or proofs of my own.
+13. Any point or keyframe that I'm handed reads back from JSON exactly as it was. It has the same form alone, in a list and inside a record of my own.
 
 ## Other rules
 What these say of channels, readings and points goes for tracks, samples and keyframes too.

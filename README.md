@@ -131,6 +131,27 @@ A track takes one tolerance for each group, in order, as in `ship.track.change_s
 - **The settings that a stream already has do nothing,** and return none, so you can make the call on every frame. They're compared exactly, so a tolerance that's worked out from a distance should move in steps. One that differs on every frame keeps every sample.
 - **A refused change changes nothing.** The reason is the first that applies of the name, the number of tolerances, a tolerance and the interval.
 
+## Saving points
+A point, a keyframe and a list of either can be written as JSON, alone or inside a record of your own, and read back exactly. They can go in a string too.
+
+```stet
+import json
+import local/thinner { Keyframe, Reading }
+
+fn main() {
+  points: List<Reading> = [Reading { time: 0, value: 20.0 }, Reading { time: 60, value: 20.5 }]
+  saved = json.encode(points)
+  Console.print(saved)  // [{"time":0,"value":20},{"time":60,"value":20.5}]
+  Console.print("{json.decode<List<Reading>>(saved) == points}")  // true
+
+  keyframe = Keyframe { time: 7, values: [1.0, 2.5] }
+  Console.print(json.encode(keyframe))  // {"time":7,"values":[1,2.5]}
+  Console.print("{keyframe}")  // Keyframe { time: 7, values: [1, 2.5] }
+}
+```
+
+**An open channel or track can't be saved,** named or not. So flush before a restart and store what that returns, or the latest reading is lost, along with the line that stands for those since the last point. After the restart, a new channel or track accepts any time, so see to it yourself that later times follow the stored ones.
+
 ## What's proved
 These hold for any sequence of calls, on channels and tracks, named or not. What they say of channels, readings and points goes for tracks, samples and keyframes too, unless they say otherwise.
 

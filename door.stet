@@ -2,8 +2,10 @@
 
 part proofs/door
 
+import json { Json }
+
 // One measurement. Its time is in any unit that you like, such as milliseconds or frames.
-pub data Reading { time: Int, value: F64 }
+pub data Reading is Json { time: Int, value: F64 }
 
 // The slopes of the lines from a segment's start that fit every reading that it has skipped.
 pub type Door { lowest: F64, highest: F64 }

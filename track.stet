@@ -1,4 +1,5 @@
 // Thins several values together, so that they're all kept at the same times.
+import format
 import ./channel as single { Channel, are_valid_settings }
 import ./door { Reading }
 
@@ -10,6 +11,15 @@ pub data Group { size: Int, tolerance: F64 }
 
 // A sample that was kept: its time, and all of its track's values in the order of the groups.
 pub data Keyframe { time: Int, values: List<F64> }
+
+// JSON and every other format write its fields. A line for Json alone wouldn't do, since the others
+// would then refuse a type that has its own text, even inside a caller's record.
+pub Keyframe is format.Coded
+
+// Other packages can't print a record that holds a list unless it says how.
+Keyframe is Shown {
+  fn text(self) -> Text { "Keyframe \{ time: {@time}, values: {@values} }" }
+}
 
 // One of its values, as that value's own channel sees it.
 internal fn Keyframe.reading(self, i: Int) -> Reading {

@@ -10,7 +10,7 @@ cd "$work"
 stet new . tool empty > /dev/null
 stet add "$package" local/thinner > /dev/null
 
-for example in 1 2 3; do
+for example in 1 2 3 4; do
   printf 'must not panic\n\n' > example.stet
   awk -v wanted=$example '/^```/ { inside = /stet/ && ++seen == wanted; next } inside' \
     "$package/README.md" >> example.stet
