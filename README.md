@@ -190,6 +190,9 @@ The table ignores signs. Beyond the limit, it's proved only that a line's slope,
 - Opening is refused exactly when the name is taken or a setting is bad, however many are open, and the reason is a true one.
 - A refusal changes nothing.
 
+**Saving**
+- A point, a keyframe or a list of either that's written as JSON reads back exactly as it was.
+
 **Safety and memory**
 - Opening, adding to, changing, flushing or closing one channel leaves the others as they were.
 - No call panics. A program that begins with `must not panic` can make any of the calls, with no claims or proofs of its own.
@@ -202,4 +205,5 @@ The table ignores signs. Beyond the limit, it's proved only that a line's slope,
 - That a reading takes constant work, and a sample the same however long its track has run. test/constant_work.sh counts the built program's instructions, and the average for a reading may grow by at most 5% from a thousand readings to three million, or when they're far apart in time. It also checks that a name isn't searched for among 10,000 channels. It checks the same of a named track's samples, up to 200,000 of them. It needs valgrind, and is skipped without it.
 - A group's distance for values beyond 1e25, and a tighter bound on its rounding: the sum of what's tested for each of its values. That's checked in exact arithmetic. So is that a track's segment goes on while its line leaves every value within its part of the tolerance, as a distance and not as a slope.
 - Which reason is given when several of a track's settings are bad, and that a track of one value matches a channel through `flush_overdue` too.
+- The exact text of a point or a keyframe, as JSON and in a string.
 - That the examples above release under `must not panic` and print what they say, which test/readme.sh checks. test/no_panics.sh releases such a program that makes every call.

@@ -3,6 +3,7 @@
 
 part proofs/distance
 
+import json
 import ./channel as single { appended, are_valid_settings, is_in_order }
 import ./door {
   clear_line_is_admitted, is_in_proved_range, line_at, line_clearly_fits, line_fits, slope_between,
@@ -397,4 +398,16 @@ proof fn dividing_by_one(tolerance: F64) {
   claim identical(tolerance / F64(1).sqrt(), tolerance)
 
   prove identical(tolerance / 1.0, tolerance)
+}
+
+// Points read back from JSON exactly as they were, alone or in a list.
+pub proof fn saved_points_read_back(point: Reading, points: List<Reading>) {
+  claim identical(json.try_decode<Reading>(json.encode(point)), some(point))
+  claim identical(json.try_decode<List<Reading>>(json.encode(points)), some(points))
+}
+
+// So do keyframes.
+pub proof fn saved_keyframes_read_back(keyframe: Keyframe, keyframes: List<Keyframe>) {
+  claim identical(json.try_decode<Keyframe>(json.encode(keyframe)), some(keyframe))
+  claim identical(json.try_decode<List<Keyframe>>(json.encode(keyframes)), some(keyframes))
 }
