@@ -43,9 +43,13 @@ You pass both the readings' times and the present time, so give `flush_overdue` 
 demo/main.stet logs a day in a greenhouse, with three sensors and a loose wire.
 
 ## Choosing a tolerance
+**Use a little more than the noise's whole swing,** from its lowest to its highest. Lines start and end at real readings, so one can run along the bottom of the noise, and still has to pass within the tolerance of the top. Take a sensor that gives 19.9, 20.0, 20.1 and 20.0 over and over. It steps by 0.1 but swings by 0.2, so a tolerance of 0.11 keeps 501 of 1,001 readings, and 0.21 keeps only the ends.
+
+In a [track](#tracks), each value gets only a part of its group's tolerance. So use a little more than the widest swing of any of the group's values, times the square root of its size. For three values that swing by 0.2, that's 0.35.
+
 Floats round, by an amount that's relative to a reading and the point before it. For channels and tracks alike:
 - **A tolerance of 0 isn't lossless.** Of (0, 0), (49, 1) and (98, 2), the middle one is dropped, and comes back as 0.9999999999999999.
-- **A tolerance that equals a sensor's step should be set a little higher.** In floats, 20.1 - 20.0 is just over 0.1, so flicker between those two at a tolerance of 0.1 kept 497 of 1,000 readings. At 0.11, only the ends are kept.
+- **A tolerance that only equals the swing may not be enough.** In floats, 20.1 - 20.0 is just over 0.1, so flicker between those two at a tolerance of 0.1 kept 497 of 1,000 readings. At 0.11, only the ends are kept.
 
 ## Tracks
 A track thins several values together. A *sample* is a time and all of the track's values, and the samples worth keeping are called *keyframes*. The values come in groups, each with a size and its own tolerance, which limits the straight-line distance between what was recorded and what's read back.
@@ -92,7 +96,7 @@ There `group` and `value` are indexes, from 0, of the first that's wrong.
 
 `interpolate_track(keyframes, time)` reads all the values back, each as `interpolate` would. It gives none before the first keyframe, after the last, and between two with different numbers of values. The keyframes have to be in order of time, which it doesn't check.
 
-A track holds each value to its group's tolerance divided by the square root of the group's size, and ends a segment when any value needs it to. That keeps the distance within the tolerance without remembering the skipped samples, though it can keep a sample that the distance alone wouldn't. So it's that part of the tolerance that should be a little above a sensor's step.
+A track holds each value to its group's tolerance divided by the square root of the group's size, and ends a segment when any value needs it to. That keeps the distance within the tolerance without remembering the skipped samples, though it can keep a sample that the distance alone wouldn't. So it's that part of the tolerance that should be [a little more than the noise's whole swing](#choosing-a-tolerance).
 
 ## Changing settings
 `change_settings` gives a stream new settings, from its next reading or sample on. You can call it at any moment, even before the first. The stream carries on, and remembers its latest time.

@@ -150,6 +150,17 @@ test "flicker is thinned by a tolerance a little above its step, but not by one 
   expect kept_times(flicker, 0.11, Int.max_value()) == [0, 999]
 }
 
+test "noise on both sides of a value is thinned only by a tolerance above its whole swing" {
+  noise = List.filled_by(1001, time => [19.9, 20.0, 20.1, 20.0][time % 4])
+  expect kept_times(noise, 0.11, no_limit) == List.filled_by(501, i => 2 * i)
+  expect kept_times(noise, 0.21, no_limit) == [0, 1000]
+}
+
+test "noise in any order is thinned by a tolerance a little above its swing" (levels: [u8]) {
+  noise = levels.map(level => 19.9 + 0.2 * F64(level) / 255.0)
+  expect kept_times(noise, 0.21, no_limit).size == min(noise.size, 2)
+}
+
 type Small = Int where 0 <= it <= 6
 
 test "flushing what's overdue never changes the points" (silence: Small, steps: [(Small, Small)]) {

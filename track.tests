@@ -65,6 +65,12 @@ test "a path keeps its ends and its corner, each when the call after it shows th
   expect track.flush() is none
 }
 
+test "a group's tolerance has to cover the noise's swing times the square root of its size" {
+  noise = List.filled_by(1001, time => List.filled(3, [19.9, 20.0, 20.1, 20.0][time % 4]))
+  expect thinned([group(3, 0.21)], noise).size == 501
+  expect times(thinned([group(3, 0.35)], noise)) == [0, 1000]
+}
+
 fn bump(height: F64) -> List<List<F64>> { [0.0, height, 0.0].map(value => List.filled(3, value)) }
 
 test "a group's tolerance is a distance, which its values share" {
