@@ -51,6 +51,10 @@ Floats round, by an amount that's relative to a reading and the point before it.
 - **A tolerance of 0 isn't lossless.** Of (0, 0), (49, 1) and (98, 2), the middle one is dropped, and comes back as 0.9999999999999999.
 - **A tolerance that only equals the swing may not be enough.** In floats, 20.1 - 20.0 is just over 0.1, so flicker between those two at a tolerance of 0.1 kept 497 of 1,000 readings. At 0.11, only the ends are kept.
 
+## What reading back can't tell you
+For channels and tracks alike:
+- **Lines are drawn across outages.** If a sensor gives 20 from time 0 to 100, but nothing or NaN from 11 to 89, time 50 still reads back as 20. You know of a gap only where two points in a row are more than `max_silence` apart, as those at 10 and 90 are when it's 10. A shorter outage, or any outage with no limit on silence, may leave no trace, so record outages yourself if they matter.
+
 ## Tracks
 A track thins several values together. A *sample* is a time and all of the track's values, and the samples worth keeping are called *keyframes*. The values come in groups, each with a size and its own tolerance, which limits the straight-line distance between what was recorded and what's read back.
 

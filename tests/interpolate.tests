@@ -34,3 +34,26 @@ test "a tolerance of 0 isn't lossless" {
   if channel.flush() is some(point) { points.push(point) }
   expect interpolate(points, 49) == 0.9999999999999999
 }
+
+// Thins readings as a logger would, carrying on past any that isn't finite, and flushes at the end.
+fn thinned(readings: [Reading], tolerance: F64, max_silence: Int) -> List<Reading> {
+  var channel = Channel.new(tolerance, max_silence)
+  var points = readings.filter_map(reading => {
+    channel.add(reading.time, reading.value) catch :not_finite { none }
+  })
+
+  if channel.flush() is some(point) { points.push(point) }
+  points
+}
+
+test "a line is drawn across an outage, which shows only if it outlasts the silent interval" {
+  readings = List.filled_by(101, time => {
+    Reading { time, value: if 11 <= time <= 89 { F64.nan() } else { 20.0 } }
+  })
+
+  limited = thinned(readings, 1.0, 10)
+  unlimited = thinned(readings, 1.0, Int.max_value())
+  expect limited.map(point => point.time) == [0, 10, 90, 100]
+  expect unlimited.map(point => point.time) == [0, 100]
+  expect interpolate(limited, 50) == 20.0 and interpolate(unlimited, 50) == 20.0
+}
