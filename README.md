@@ -51,9 +51,10 @@ Floats round, by an amount that's relative to a reading and the point before it.
 - **A tolerance of 0 isn't lossless.** Of (0, 0), (49, 1) and (98, 2), the middle one is dropped, and comes back as 0.9999999999999999.
 - **A tolerance that only equals the swing may not be enough.** In floats, 20.1 - 20.0 is just over 0.1, so flicker between those two at a tolerance of 0.1 kept 497 of 1,000 readings. At 0.11, only the ends are kept.
 
-## What reading back can't tell you
+## Limits of reading back
 For channels and tracks alike:
 - **Lines are drawn across outages.** If a sensor gives 20 from time 0 to 100, but nothing or NaN from 11 to 89, time 50 still reads back as 20. You know of a gap only where two points in a row are more than `max_silence` apart, as those at 10 and 90 are when it's 10. A shorter outage, or any outage with no limit on silence, may leave no trace, so record outages yourself if they matter.
+- **If you thin stored points again, the tolerances of the two passes add up.** The second pass never sees the readings that the first dropped. Of 0, -1, -1, 0 and 1, thinned twice at a tolerance of 1, the third reads back as 0.5, which is 1.5 away. To compact an old log later, split your tolerance between the passes.
 
 ## Tracks
 A track thins several values together. A *sample* is a time and all of the track's values, and the samples worth keeping are called *keyframes*. The values come in groups, each with a size and its own tolerance, which limits the straight-line distance between what was recorded and what's read back.
@@ -213,5 +214,6 @@ The table ignores signs. Beyond the limit, it's proved only that a line's slope,
 - That a reading takes constant work, and a sample the same however long its track has run. test/constant_work.sh counts the built program's instructions, and the average for a reading may grow by at most 5% from a thousand readings to three million, or when they're far apart in time. It also checks that a name isn't searched for among 10,000 channels. It checks the same of a named track's samples, up to 200,000 of them. It needs valgrind, and is skipped without it.
 - A group's distance for values beyond 1e25, and a tighter bound on its rounding: the sum of what's tested for each of its values. That's checked in exact arithmetic. So is that a track's segment goes on while its line leaves every value within its part of the tolerance, as a distance and not as a slope.
 - Which reason is given when several of a track's settings are bad, and that a track of one value matches a channel through `flush_overdue` too.
+- The advice on noise, and that two passes of a channel stay within the sum of their tolerances.
 - The exact text of a point or a keyframe, as JSON and in a string.
 - That the examples above release under `must not panic` and print what they say, which test/readme.sh checks. test/no_panics.sh releases such a program that makes every call.

@@ -57,3 +57,28 @@ test "a line is drawn across an outage, which shows only if it outlasts the sile
   expect unlimited.map(point => point.time) == [0, 100]
   expect interpolate(limited, 50) == 20.0 and interpolate(unlimited, 50) == 20.0
 }
+
+// Makes readings at times 0, 1, 2 and so on.
+fn readings_of(values: [F64]) -> List<Reading> {
+  List.filled_by(values.size, time => Reading { time, value: values[time] })
+}
+
+test "thinning points again can miss a reading by more than either tolerance" {
+  once = thinned(readings_of([0.0, -1.0, -1.0, 0.0, 1.0]), 1.0, Int.max_value())
+  expect once.map(point => (point.time, point.value)) == [(0, 0.0), (3, 0.0), (4, 1.0)]
+
+  twice = thinned(once, 1.0, Int.max_value())
+  expect twice.map(point => (point.time, point.value)) == [(0, 0.0), (4, 1.0)]
+  expect interpolate(twice, 2) == 0.5
+}
+
+test "two passes stay within the sum of their tolerances" (levels: [u8], first: u8, second: u8) {
+  readings = readings_of(levels.map(level => F64(level)))
+  once = thinned(readings, F64(first), Int.max_value())
+  twice = thinned(once, F64(second), Int.max_value())
+  rounding = 1e-11
+  for reading in readings {
+    expect interpolate(twice, reading.time) is some(value)
+      and (value - reading.value).abs() <= F64(first) + F64(second) + rounding
+  }
+}
