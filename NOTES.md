@@ -1,8 +1,5 @@
 # Notes
 
-## Open questions
-- Is "a change may cost me one extra point" about the change itself? It's taken that way: a change flushes, so it returns at most one point, and makes none later. But as after any flush, the next segment starts from that point, so later points can fall elsewhere, and the total can differ by more than one. With a tolerance of 1, the values 0, 0, 2, 2, 2 at times 0 to 4 keep times 0 and 4. With a flush or a change after the second, they keep 0, 1, 3 and 4.
-
 ## Rules that must always hold
 1. After a flush, straight lines between my points pass within the tolerance of every reading that was dropped, up to floating-point rounding. For a track, every group of every dropped sample reads back within its tolerance by straight-line distance. That's the tolerance that was in force when I gave the reading or the sample.
 2. Every point is a reading that I gave to that channel, and every keyframe is a whole sample that I gave to that track, exactly as given. They come once each and in order, and after a flush they include my first and my last.
@@ -13,7 +10,7 @@
 7. The stream really is thinned: unless I flush or change its settings, a segment goes on for as long as each new reading's line fits and the silent interval allows. A track's line fits if it leaves every skipped value within its group's tolerance divided by the square root of the group's size.
 8. A track of one value keeps exactly what a channel with the same settings keeps.
 9. No call flushes a track without handing me its keyframe.
-10. A change of settings applies from the next reading or sample on, and makes at most one point or keyframe, which it hands me. Giving a stream the settings that it already has does nothing at all.
+10. A change of settings applies from the next reading or sample on, and makes at most one point or keyframe, which it hands me. Later points may fall elsewhere, as after any flush, and their total has no bound. Giving a stream the settings that it already has does nothing at all.
 11. A change is refused for the first that applies of: a name that isn't open, the wrong number of tolerances for a track, a tolerance that opening would refuse (the first group's, if several), and an interval that opening would refuse.
 12. A program that begins with `must not panic` can be released whichever calls it makes, with no claims or proofs of my own.
 13. Any point or keyframe that I'm handed reads back from JSON exactly as it was. It has the same form alone, in a list and inside a record of my own.

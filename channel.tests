@@ -236,7 +236,6 @@ test "a change is refused for its tolerance and then its interval, and changes n
   expect fields(channel) == fields(before)
 }
 
-// This is the example in NOTES.md.
 test "a change moves the points after it, as a flush does" {
   values = [0.0, 0.0, 2.0, 2.0, 2.0]
   expect kept_times(values, 1.0) == [0, 4]
