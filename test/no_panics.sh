@@ -14,7 +14,7 @@ diff /dev/null "$work/guards"
 cd "$work"
 stet new . tool empty > /dev/null
 stet add "$package" local/thinner > /dev/null
-sed 's|^import thinner|import local/thinner|' "$package/test/callers/every_call.stet" > caller.stet
+sed 's|^import thinner|import local/thinner|' "$package/tests/every_call.stet" > caller.stet
 stet release caller.stet -o out/caller
 out/caller > printed
 diff - printed << 'END'
