@@ -83,6 +83,7 @@ pub proof fn points_reproduce_readings(channel: Channel, points: [Reading], at: 
 
   next = points.find_where(point => point.time >= reading.time) else return
   if points[next].time == reading.time {
+    // No two readings share a time. Without this step, the proof takes a long search.
     prove identical(points[next], reading)
     return
   }

@@ -157,9 +157,6 @@ pub fn Track.new(groups: [Group], max_silence: Int) -> Track fails BadTrackSetti
 
   var channels = List<Channel>(), group_ends = List<Size>()
   for at, group in groups {
-    invariant group_ends.size == at <= channels.size
-    invariant every end in group_ends { end <= channels.size }
-    invariant every made in channels { made.latest_time() is none }
     invariant channels.size == value_count(groups[..at])
     invariant every done in 0..at { is_shared_out(channels, groups, done) }
 
@@ -272,7 +269,6 @@ pub fn Track.change_settings(edit self, tolerances: [F64], max_silence: Int) -> 
 
   keyframe = @flush()
   for at, edit group in @groups { group.tolerance = tolerances[at] }
-  proof same_sizes_same_count(old @groups, @groups)
   @max_silence = max_silence
   share_out(edit @channels, @groups, @group_ends, max_silence)
   keyframe
@@ -389,16 +385,6 @@ spec fn was_shared_out(channels: [Channel], settings: TrackSettings, sample: Int
 
 spec fn have_same_sizes(groups: [Group], others: [Group]) -> Bool {
   groups.size == others.size and every at, group in groups { group.size == others[at].size }
-}
-
-proof fn same_sizes_same_count(groups: [Group], others: [Group]) {
-  require have_same_sizes(groups, others)
-
-  claim value_count(groups) == value_count(others)
-
-  if groups.size > 0 {
-    same_sizes_same_count(groups[..groups.size - 1], others[..others.size - 1])
-  }
 }
 
 pub spec fn are_valid_track_settings(groups: [Group], max_silence: Int) -> Bool {
