@@ -200,7 +200,7 @@ The table ignores signs. Beyond the limit, it's proved only that a line's slope,
 - A refusal changes nothing.
 
 **Saving**
-- A point, a keyframe or a list of either that's written as JSON reads back exactly as it was.
+- Any point or keyframe that the package returns reads back from JSON exactly as it was, alone or in a list. That's with Stet's `json`. Other readers, such as JavaScript's, may round a time of over 15 digits.
 
 **Safety and memory**
 - Opening, adding to, changing, flushing or closing one channel leaves the others as they were.
@@ -215,5 +215,5 @@ The table ignores signs. Beyond the limit, it's proved only that a line's slope,
 - A group's distance for values beyond 1e25, and a tighter bound on its rounding: the sum of what's tested for each of its values. That's checked in exact arithmetic. So is that a track's segment goes on while its line leaves every value within its part of the tolerance, as a distance and not as a slope.
 - Which reason is given when several of a track's settings are bad, and that a track of one value matches a channel through `flush_overdue` too.
 - The advice on noise, and that two passes of a channel stay within the sum of their tolerances.
-- The exact text of a point or a keyframe, as JSON and in a string.
+- The exact text of a point or a keyframe, as JSON and in a string, and that they read back from inside a record of your own.
 - That the examples above release under `must not panic` and print what they say, which test/readme.sh checks. test/no_panics.sh releases such a program that makes every call.
