@@ -1,14 +1,9 @@
 import random
+import ./tests/helpers { kept_points, no_limit, readings_of }
 
 // Thins values that were read at times 0, 1, 2 and so on, and returns the times of the points.
 fn kept_times(values: [F64], tolerance: F64, max_silence: Int = 100) -> List<Int> {
-  var channel = Channel.new(tolerance, max_silence), times = List<Int>()
-  for time, value in values {
-    if channel.add(time, value) is some(point) { times.push(point.time) }
-  }
-
-  if channel.flush() is some(point) { times.push(point.time) }
-  times
+  kept_points(Channel.new(tolerance, max_silence), readings_of(values)).map(point => point.time)
 }
 
 test "only the ends and the corners of straight lines are kept" {
@@ -104,16 +99,16 @@ test "a flat stream has a point in each silent interval" {
 test "a segment goes on for a million readings, at any size" {
   scale = each(1e-290, 0.001, 1e290)
   var wobbly_ramp = List.filled_by(1_000_000, i => scale * (F64(i) + 0.4 * F64(i % 2)))
-  expect kept_times(wobbly_ramp, scale, Int.max_value()) == [0, 999_999]
+  expect kept_times(wobbly_ramp, scale, no_limit) == [0, 999_999]
 
   // The spike is kept, with the readings on either side of it, and nothing else is.
   wobbly_ramp[700_000] += 10.0 * scale
-  expect kept_times(wobbly_ramp, scale, Int.max_value()) == [0, 699_999, 700_000, 700_001, 999_999]
+  expect kept_times(wobbly_ramp, scale, no_limit) == [0, 699_999, 700_000, 700_001, 999_999]
 }
 
 test "a tolerance of 0 still drops all of a long flat stream" {
   flat = List.filled(100_000, each(0.0, 5e-324, -0.1, F64.max_value()))
-  expect kept_times(flat, 0.0, Int.max_value()) == [0, 99_999]
+  expect kept_times(flat, 0.0, no_limit) == [0, 99_999]
 }
 
 test "the readings on both sides of a long gap are kept" {
@@ -123,7 +118,7 @@ test "the readings on both sides of a long gap are kept" {
 }
 
 test "times can be further apart than an Int holds" {
-  var channel = Channel.new(0.5, Int.max_value())
+  var channel = Channel.new(0.5, no_limit)
   times = [Int.min_value(), -2, -1, 0, Int.max_value()]
   points = times.filter_map(time => channel.add(time, 1.0))
   expect points.map(point => point.time) == [Int.min_value(), -1, 0]
@@ -143,11 +138,11 @@ test "a clock that's ahead of the readings makes extra points" {
   expect count == expected
 }
 
-test "flicker is thinned by a tolerance a little above its step, but not by one that equals it" {
+test "flicker is thinned by a tolerance a little above its swing, but not by one that equals it" {
   var rng = random.new(1)
   flicker = List.filled_by(1000, _ => if rng.chance(0.5) { 20.0 } else { 20.1 })
-  expect kept_times(flicker, 0.1, Int.max_value()).size > 400
-  expect kept_times(flicker, 0.11, Int.max_value()) == [0, 999]
+  expect kept_times(flicker, 0.1, no_limit).size > 400
+  expect kept_times(flicker, 0.11, no_limit) == [0, 999]
 }
 
 test "noise on both sides of a value is thinned only by a tolerance above its whole swing" {
@@ -173,8 +168,6 @@ test "flushing what's overdue never changes the points" (silence: Small, steps: 
     expect (early else on_time) == left_alone.add(time, F64(level))
   }
 }
-
-const no_limit = Int.max_value()
 
 test "a tighter tolerance applies from the next reading, and can come before the first" {
   is_early = each(false, true)

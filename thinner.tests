@@ -1,3 +1,5 @@
+import ./tests/helpers { by_name }
+
 test "each channel has its own settings and its own time" {
   var sensors = Thinner.new()
   sensors.open("air", tolerance: 0.1, max_silence: 60)
@@ -71,10 +73,6 @@ test "a channel that has gone quiet gives up its last reading when its own inter
 
   // Only readings advance a channel's time, so one that was delayed is still accepted.
   expect sensors.add("air", 4, 1.0) is none
-}
-
-fn by_name(points: [(Text, Reading)]) -> List<(Text, Reading)> {
-  points.sorted_by(((name, _)) => name[..])
 }
 
 test "channels that are overdue at once each give up their own reading" {

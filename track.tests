@@ -1,3 +1,5 @@
+import ./tests/helpers { kept_keyframes, keyframe, no_limit, samples_of }
+
 fn group(size: Int, tolerance: F64 = 1.0) -> Group { Group { size, tolerance } }
 
 test "a track has from 1 to 1,024 values, in groups that aren't empty" {
@@ -35,22 +37,12 @@ test "each refusal of a setting says what was wrong" {
   expect "{BadTrackSetting.max_silence}" == "the maximum silent interval can't be negative"
 }
 
-const no_limit = Int.max_value()
-
-fn keyframe(time: Int, values: [F64]) -> Keyframe { Keyframe { time, values } }
-
-// Thins samples that were taken at times 0, 1, 2 and so on, and flushes at the end.
-fn thinned(groups: [Group], samples: [List<F64>], max_silence: Int = no_limit) -> List<Keyframe> {
-  var track = Track.new(groups, max_silence), keyframes = List<Keyframe>()
-  for time, values in samples {
-    if track.add(time, values) is some(kept) { keyframes.push(kept) }
-  }
-
-  if track.flush() is some(kept) { keyframes.push(kept) }
-  keyframes
-}
-
 fn times(keyframes: [Keyframe]) -> List<Int> { keyframes.map(kept => kept.time) }
+
+// Thins samples that were taken at times 0, 1, 2 and so on, and returns the times of the keyframes.
+fn kept_times(groups: [Group], rows: [List<F64>], max_silence: Int = no_limit) -> List<Int> {
+  times(kept_keyframes(Track.new(groups, max_silence), samples_of(rows)))
+}
 
 test "a path keeps its ends and its corner, each when the call after it shows that it's needed" {
   var track = Track.new([group(2, 0.5)], no_limit)
@@ -67,16 +59,16 @@ test "a path keeps its ends and its corner, each when the call after it shows th
 
 test "a group's tolerance has to cover the noise's swing times the square root of its size" {
   noise = List.filled_by(1001, time => List.filled(3, [19.9, 20.0, 20.1, 20.0][time % 4]))
-  expect thinned([group(3, 0.21)], noise).size == 501
-  expect times(thinned([group(3, 0.35)], noise)) == [0, 1000]
+  expect kept_times([group(3, 0.21)], noise).size == 501
+  expect kept_times([group(3, 0.35)], noise) == [0, 1000]
 }
 
 fn bump(height: F64) -> List<List<F64>> { [0.0, height, 0.0].map(value => List.filled(3, value)) }
 
 test "a group's tolerance is a distance, which its values share" {
-  expect times(thinned([group(3)], bump(0.75))) == [0, 1, 2]
-  expect times(thinned([group(3)], bump(0.5))) == [0, 2]
-  expect times(thinned([group(1), group(1), group(1)], bump(0.75))) == [0, 2]
+  expect kept_times([group(3)], bump(0.75)) == [0, 1, 2]
+  expect kept_times([group(3)], bump(0.5)) == [0, 2]
+  expect kept_times([group(1), group(1), group(1)], bump(0.75)) == [0, 2]
 }
 
 test "each group has its own tolerance, and any of them can end the segment" {
@@ -88,13 +80,13 @@ test "each group has its own tolerance, and any of them can end the segment" {
     [4.0, 0.0, 40.0],
   ]
 
-  expect thinned([group(2, 0.5), group(1, 5.0)], samples)
+  expect kept_keyframes(Track.new([group(2, 0.5), group(1, 5.0)], no_limit), samples_of(samples))
     == [keyframe(0, samples[0]), keyframe(3, [3.0, 0.0, 0.0]), keyframe(4, samples[4])]
 }
 
 test "a keyframe has the very bits that it was given" {
   samples: List<List<F64>> = [[-0.0, 5e-324], [0.1, -F64.max_value()], [-0.0, 0.0]]
-  for kept in thinned([group(2, 0.0)], samples) {
+  for kept in kept_keyframes(Track.new([group(2, 0.0)], no_limit), samples_of(samples)) {
     expect kept.values.map(value => value.bits()) == samples[kept.time].map(value => value.bits())
   }
 }
@@ -124,8 +116,8 @@ test "each refusal of a sample says what was wrong" {
 
 test "a track that stands still has a keyframe in each silent interval" {
   still = List.filled(8, List.filled(2, 1.0))
-  expect times(thinned([group(2)], still, max_silence: 3)) == [0, 3, 6, 7]
-  expect times(thinned([group(2)], still, max_silence: each(0, 1))) == [0, 1, 2, 3, 4, 5, 6, 7]
+  expect kept_times([group(2)], still, max_silence: 3) == [0, 3, 6, 7]
+  expect kept_times([group(2)], still, max_silence: each(0, 1)) == [0, 1, 2, 3, 4, 5, 6, 7]
 }
 
 test "a track that has gone quiet gives up its last sample when its interval runs out" {
@@ -148,7 +140,7 @@ test "any one of 1,024 values can end the segment" {
   (height, expected) = each((1.0, 2), (32.5, 3))
   var samples = List.filled(3, List.filled(1024, 0.0))
   samples[1][each(0, 500, 1023)] = height
-  expect thinned([group(1024, 32.0)], samples).size == expected
+  expect kept_times([group(1024, 32.0)], samples).size == expected
 }
 
 test "each group's new tolerance applies from the next sample" {

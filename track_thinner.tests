@@ -1,3 +1,5 @@
+import ./tests/helpers { by_name, no_limit }
+
 fn pair(tolerance: F64 = 1.0) -> List<Group> { [Group { size: 2, tolerance }] }
 
 fn still_at(time: Int) -> Keyframe { Keyframe { time, values: [1.0, 1.0] } }
@@ -56,11 +58,11 @@ test "new tolerances apply only to the track that's given them" {
   (tolerances, is_kept) = each(([0.5, 1.0], true), ([0.25, 5.0], false))
   var objects = TrackThinner.new()
   for name in ["ship", "rock"] {
-    objects.open(name, pair(0.5) + [Group { size: 1, tolerance: 5.0 }], Int.max_value())
+    objects.open(name, pair(0.5) + [Group { size: 1, tolerance: 5.0 }], no_limit)
     _ = objects.add(name, 0, [0.0, 0.0, 0.0])
   }
 
-  expect objects.change_settings("ship", tolerances, Int.max_value()) is none
+  expect objects.change_settings("ship", tolerances, no_limit) is none
   middle = Keyframe { time: 1, values: [1.0, 0.0, 4.0] }
   for name in ["ship", "rock"] {
     expect objects.add(name, 1, middle.values) is none
@@ -100,10 +102,6 @@ type Step =
   | change(Object, Level, Level)
 
 fn Object.groups(self) -> List<Group> { pair(F64(Int(self))) }
-
-fn by_name(keyframes: [(Text, Keyframe)]) -> List<(Text, Keyframe)> {
-  keyframes.sorted_by(((name, _)) => name[..])
-}
 
 test "tracks that share a thinner act as they would alone" (steps: List<Step>) {
   var together = TrackThinner.new()

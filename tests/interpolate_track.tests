@@ -1,12 +1,5 @@
 import thinner { Group, Keyframe, Reading, Track, interpolate, interpolate_track }
-
-fn keyframe(time: Int, values: [F64]) -> Keyframe { Keyframe { time, values } }
-
-fn thinned(take track: Track, samples: [Keyframe]) -> List<Keyframe> {
-  var keyframes = samples.filter_map(sample => track.add(sample.time, sample.values))
-  if track.flush() is some(last) { keyframes.push(last) }
-  keyframes
-}
+import ./helpers { kept_keyframes, keyframe, no_limit }
 
 test "values come from the lines between the keyframes, and there are none outside them" {
   corner = [keyframe(0, [0.0, 0.0]), keyframe(3, [3.0, 0.0]), keyframe(6, [3.0, 3.0])]
@@ -38,7 +31,7 @@ test "each value is read just as a channel's is, even where the usual formula ov
 test "a track of one value thins the README's temperatures as a channel does" {
   degrees = [20.0, 20.1, 19.9, 20.0, 21.0, 22.1, 23.0]
   samples = List.filled_by(degrees.size, minute => keyframe(minute * 60, [degrees[minute]]))
-  keyframes = thinned(Track.new([Group { size: 1, tolerance: 0.25 }], 600), samples)
+  keyframes = kept_keyframes(Track.new([Group { size: 1, tolerance: 0.25 }], 600), samples)
   expect keyframes.map(kept => kept.time) == [0, 180, 360]
   expect interpolate_track(keyframes, 300) is some(values) and values == [22.0]
 }
@@ -50,7 +43,7 @@ test "a minute of motion takes at most 320 keyframes, and reads back within its 
     keyframe(frame, position)
   })
 
-  keyframes = thinned(Track.new([Group { size: 3, tolerance: 0.05 }], Int.max_value()), samples)
+  keyframes = kept_keyframes(Track.new([Group { size: 3, tolerance: 0.05 }], no_limit), samples)
   expect keyframes.size <= 320
   for sample in samples {
     values = interpolate_track(keyframes, sample.time) else panic("the keyframes span the samples")

@@ -3,23 +3,23 @@
 import random
 import thinner { Channel, Reading }
 
-data Sample { time: Int, value: Int }
+data WholeReading { time: Int, value: Int }
 
 // The segment starts with the latest point, and has every reading since.
-type Model { tolerance: Int, max_silence: Int, segment: List<Sample> = [] }
+type Model { tolerance: Int, max_silence: Int, segment: List<WholeReading> = [] }
 
-fn Model.add(edit self, sample: Sample) -> Reading? {
+fn Model.add(edit self, reading: WholeReading) -> Reading? {
   if @segment.is_empty() {
-    @segment = [sample]
-    return as_reading(sample)
+    @segment = [reading]
+    return as_reading(reading)
   }
 
-  point = if @can_end_at(sample) { none } else { @flush() }
-  @segment.push(sample)
+  point = if @can_end_at(reading) { none } else { @flush() }
+  @segment.push(reading)
   point
 }
 
-fn Model.can_end_at(self, end: Sample) -> Bool {
+fn Model.can_end_at(self, end: WholeReading) -> Bool {
   start = @segment[0]
   span = end.time - start.time
   span <= @max_silence and @segment.all(skipped => {
@@ -41,7 +41,9 @@ fn Model.change_settings(edit self, tolerance: Int, max_silence: Int) -> Reading
   @flush()
 }
 
-fn as_reading(sample: Sample) -> Reading { Reading { time: sample.time, value: F64(sample.value) } }
+fn as_reading(reading: WholeReading) -> Reading {
+  Reading { time: reading.time, value: F64(reading.value) }
+}
 
 type Small = Int where -3 <= it <= 3
 type Tolerance = Int where 0 <= it <= 4
@@ -54,14 +56,14 @@ type Step = reading(Small, Small) | not_a_number | flush | change(Setting, Setti
 fn compare(tolerance: Int, max_silence: Int, steps: [Step]) {
   var channel = Channel.new(F64(tolerance), max_silence), model = Model { tolerance, max_silence }
   for step in steps {
-    latest = model.segment.last() else Sample { time: 0, value: 0 }
+    latest = model.segment.last() else WholeReading { time: 0, value: 0 }
     match step {
       :reading(wait, change) => {
-        sample = Sample { time: latest.time + wait, value: latest.value + change }
+        reading = WholeReading { time: latest.time + wait, value: latest.value + change }
         if wait <= 0 and not model.segment.is_empty() {
-          expect channel.add(sample.time, F64(sample.value)) fails :not_later(latest.time)
+          expect channel.add(reading.time, F64(reading.value)) fails :not_later(latest.time)
         } else {
-          expect channel.add(sample.time, F64(sample.value)) == model.add(sample)
+          expect channel.add(reading.time, F64(reading.value)) == model.add(reading)
         }
       }
       :not_a_number => expect channel.add(latest.time + 2, F64.nan()) fails :not_finite

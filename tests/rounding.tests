@@ -2,6 +2,7 @@
 import big { Integer }
 import random
 import thinner { Channel, Group, Keyframe, Reading, Track, interpolate, interpolate_track }
+import ./helpers { kept_keyframes, kept_points, no_limit }
 
 // A finite float, as a whole multiple of 2^-1127. Even the smallest is one.
 fn exact(x: F64) -> Integer {
@@ -56,10 +57,7 @@ fn may_stop_short(readings: [Reading], start: Reading, next: Reading, tolerance:
 
 // Thins the readings, and checks each one that's dropped or kept. Returns how many were dropped.
 fn check_thinned(readings: [Reading], tolerance: F64) -> Int {
-  var channel = Channel.new(tolerance, Int.max_value())
-  var points = readings.filter_map(reading => channel.add(reading.time, reading.value))
-  if channel.flush() is some(point) { points.push(point) }
-
+  points = kept_points(Channel.new(tolerance, no_limit), readings)
   for at, reading in readings {
     next = points.find_where(point => point.time >= reading.time) else panic("the last is kept")
     if points[next] == reading {
@@ -205,10 +203,7 @@ fn track_may_stop_short(
 
 // Thins the samples, and checks each one that's dropped or kept. Returns how many were dropped.
 fn check_track(samples: [Keyframe], groups: [Group]) -> Int {
-  var track = Track.new(groups, Int.max_value())
-  var keyframes = samples.filter_map(sample => track.add(sample.time, sample.values))
-  if track.flush() is some(keyframe) { keyframes.push(keyframe) }
-
+  keyframes = kept_keyframes(Track.new(groups, no_limit), samples)
   for at, sample in samples {
     next = keyframes.find_where(kept => kept.time >= sample.time) else panic("the last is kept")
     found = interpolate_track(keyframes, sample.time) else panic("the first is kept")
