@@ -194,6 +194,25 @@ test "a channel keeps its time and its latest point through a change" {
   expect channel.flush() == Reading { time: 4, value: 0.0 }
 }
 
+test "a longer silent interval counts from the point that the change makes" {
+  var channel = Channel.new(1.0, 2)
+  readings = readings_of(List.filled(11, 5.0))
+  expect readings[..4].filter_map(given => channel.add(given.time, given.value)?.time) == [0, 2]
+  expect channel.change_settings(1.0, 5) == readings[3]
+  expect kept_points(channel, readings[4..]) == [readings[8], readings[10]]
+}
+
+test "changing a copy of a channel leaves the original alone" {
+  var original = Channel.new(1.0, no_limit)
+  for time in [0, 1] { _ = original.add(time, F64(time)) }
+
+  var changed = copy original
+  expect changed.change_settings(0.0, 0) == Reading { time: 1, value: 1.0 }
+  expect original.add(2, 2.0) is none
+  expect original.flush() == Reading { time: 2, value: 2.0 }
+  expect changed.flush() is none
+}
+
 test "a change hands over the reading that's held back, and more changes cost nothing" {
   (tolerance, max_silence) = each((0.1, 100), (2.0, 100), (0.5, 10), (0.5, no_limit))
   var channel = Channel.new(0.5, 100)

@@ -1,4 +1,4 @@
-import ./tests/helpers { by_name }
+import ./tests/helpers { by_name, keyframe, no_limit }
 
 test "each channel has its own settings and its own time" {
   var sensors = Thinner.new()
@@ -179,4 +179,16 @@ test "channels that share a thinner act as they would alone" (steps: List<Step>)
       }
     }
   }
+}
+
+test "a channel and a track can have the same name" {
+  var sensors = Thinner.new(), objects = TrackThinner.new()
+  sensors.open("ship", 1.0, no_limit)
+  objects.open("ship", [Group { size: 2, tolerance: 1.0 }], no_limit)
+  for time in [100, 101] { _ = sensors.add("ship", time, 1.0) }
+
+  expect objects.add("ship", 0, [1.0, 2.0]) == keyframe(0, [1.0, 2.0])
+  expect objects.add("ship", 1, [3.0, 4.0]) is none
+  expect sensors.close("ship") == Reading { time: 101, value: 1.0 }
+  expect objects.flush("ship") == keyframe(1, [3.0, 4.0])
 }

@@ -84,6 +84,26 @@ test "each group has its own tolerance, and any of them can end the segment" {
     == [keyframe(0, samples[0]), keyframe(3, [3.0, 0.0, 0.0]), keyframe(4, samples[4])]
 }
 
+test "a group between two others has its own tolerance from its first value to its last" {
+  is_changed = each(false, true)
+  groups = [group(1, 10.0), group(4, 2.0), group(1, 10.0)]
+  var track = Track.new(groups, no_limit)
+  if is_changed {
+    track = Track.new(groups.map(given => group(given.size, 0.0)), no_limit)
+    expect track.change_settings([10.0, 2.0, 10.0], no_limit) is none
+  }
+
+  (middle, is_kept) = each(
+    ([9.0, 1.0, 0.0, 0.0, 1.0, 9.0], false),
+    ([9.0, 1.5, 0.0, 0.0, 0.0, 9.0], true),
+    ([9.0, 0.0, 0.0, 0.0, 1.5, 9.0], true),
+  )
+
+  samples = [keyframe(0, [0.0; 6]), keyframe(1, middle), keyframe(2, [0.0; 6])]
+  expected: List<Int> = if is_kept { [0, 1, 2] } else { [0, 2] }
+  expect times(kept_keyframes(track, samples)) == expected
+}
+
 test "a keyframe has the very bits that it was given" {
   samples: List<List<F64>> = [[-0.0, 5e-324], [0.1, -F64.max_value()], [-0.0, 0.0]]
   for kept in kept_keyframes(Track.new([group(2, 0.0)], no_limit), samples_of(samples)) {
@@ -105,6 +125,16 @@ test "a sample is refused for the first reason that applies, and changes nothing
   expect track.add(2, [0.0, 0.0]) is none
   expect track.flush() == keyframe(2, [0.0, 0.0])
   expect track.add(2, [0.0, 0.0]) fails :not_later(2)
+}
+
+test "refused samples leave a new track waiting for its first" {
+  var track = Track.new([group(2)], no_limit)
+  expect track.add(9, [1.0, F64.nan()]) fails :not_finite(1)
+  expect track.add(9, [1.0]) fails :wrong_size(2)
+  expect track.flush() is none
+
+  expect track.add(-5, [1.0, 2.0]) == keyframe(-5, [1.0, 2.0])
+  expect track.flush() is none
 }
 
 test "each refusal of a sample says what was wrong" {
@@ -174,6 +204,25 @@ test "a change to any one setting hands over the whole sample that's held back, 
   expect track.change_settings([1.0, 1.0], 100) is none
   expect track.add(each(30, 60), [1.0, 2.0, 3.0]) fails :not_later(60)
   expect track.add(61, [1.0, 2.0, 3.0]) is none
+}
+
+test "a longer silent interval counts from the keyframe that the change makes" {
+  var track = Track.new([group(2)], 2)
+  samples = samples_of(List.filled(11, List.filled(2, 5.0)))
+  expect times(samples[..4].filter_map(given => track.add(given.time, given.values))) == [0, 2]
+  expect track.change_settings([1.0], 5) == samples[3]
+  expect kept_keyframes(track, samples[4..]) == [samples[8], samples[10]]
+}
+
+test "changing a copy of a track leaves the original alone" {
+  var original = Track.new([group(2)], no_limit)
+  for time in [0, 1] { _ = original.add(time, [F64(time), F64(time)]) }
+
+  var changed = copy original
+  expect changed.change_settings([0.0], 0) == keyframe(1, [1.0, 1.0])
+  expect original.add(2, [2.0, 2.0]) is none
+  expect original.flush() == keyframe(2, [2.0, 2.0])
+  expect changed.flush() is none
 }
 
 test "the settings that a track already has do nothing" {

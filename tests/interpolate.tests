@@ -35,6 +35,19 @@ test "a tolerance of 0 isn't lossless" {
   expect interpolate(points, 49) == 0.9999999999999999
 }
 
+test "a huge point's rounding can swamp a small reading" {
+  middle = 100_000_000_000_000_000
+  readings = [
+    Reading { time: 0, value: 1e20 },
+    Reading { time: middle, value: 20.0 },
+    Reading { time: middle + 1, value: 500.0 },
+  ]
+
+  points = kept_points(Channel.new(0.1, no_limit), readings)
+  expect points == [readings[0], readings[2]]
+  expect interpolate(points, middle) == 0.0
+}
+
 test "a line is drawn across an outage, which shows only if it outlasts the silent interval" {
   readings = List.filled_by(101, time => {
     Reading { time, value: if 11 <= time <= 89 { F64.nan() } else { 20.0 } }

@@ -37,6 +37,17 @@ test "a keyframe and a list of keyframes are written as JSON, and read back" {
   expect json.decode<List<Keyframe>>(text) == keyframes
 }
 
+test "a point's fields can come in any order, and others are ignored" {
+  text = each(`{"value":2,"time":1}`, `{"time":1,"value":2,"unit":"C"}`)
+  expect json.decode<Reading>(text) == Reading { time: 1, value: 2.0 }
+}
+
+test "JSON is refused if a field is missing or of the wrong kind" {
+  text = each(`{"time":1}`, `{"time":1.5,"value":2}`, `{"time":1,"value":null}`)
+  expect json.try_decode<Reading>(text) is none
+  expect json.try_decode<Keyframe>(`{"time":1,"value":2}`) is none
+}
+
 test "any point that's returned reads back bit for bit" (time: Int, bits: u64) {
   var channel = Channel.new(0.0, 0)
   returned = channel.add(time, F64.from_bits(bits)) catch :not_finite { return }
