@@ -9,15 +9,16 @@ if ! command -v valgrind > /dev/null; then
 fi
 
 mkdir -p tmp
+stet build bench/main.stet -o tmp/bench
 
 # Prints how many instructions a run takes. Work that grows could otherwise go on for hours.
 instructions() {
   timeout 60 valgrind --quiet --tool=callgrind --callgrind-out-file=tmp/bench.counts \
-    tmp/bench "$@" > /dev/null || { echo "$source $* failed or took too long" >&2; exit 1; }
+    tmp/bench "$kind" "$@" > /dev/null || { echo "$kind $* failed or took too long" >&2; exit 1; }
   sed -n 's/^totals: //p' tmp/bench.counts
 }
 
-# Takes SHAPE READINGS INTERVAL CHANNELS, and prints the average for a reading, without the setup.
+# Takes SHAPE LENGTH INTERVAL STREAMS, and prints the average for a reading, without the setup.
 per_reading() {
   setup=$(instructions "$1" 0 "$3" "$4") || exit 1
   total=$(instructions "$@") || exit 1
@@ -29,15 +30,14 @@ at_most() {
   limit=$1
   shift
   found=$(per_reading "$@")
-  echo "$source $*: $found instructions each, and the limit is $limit"
+  echo "$kind $*: $found instructions each, and the limit is $limit"
   [ "$found" -gt 0 ] && [ "$found" -le "$limit" ]
 }
 
-# Takes a benchmark's source, and the length of its longest run.
+# Takes `channels` or `tracks`, and the length of its longest run.
 check() {
-  source=$1
+  kind=$1
   longest=$2
-  stet build "$source" -o tmp/bench
 
   for shape in steady sawtooth overdue; do
     short=$(per_reading $shape 1000 1 1)
@@ -54,5 +54,5 @@ check() {
   done
 }
 
-check bench/main.stet 3000000
-check bench/tracks.stet 200000
+check channels 3000000
+check tracks 200000
