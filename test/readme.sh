@@ -10,9 +10,10 @@ cd "$work"
 stet new . tool empty > /dev/null
 stet add "$package" local/thinner > /dev/null
 
-for example in 1 2 3 4; do
+count=$(grep -c '^```stet' "$package/README.md")
+for example in $(seq "$count"); do
   printf 'must not panic\n\n' > example.stet
-  awk -v wanted=$example '/^```/ { inside = /stet/ && ++seen == wanted; next } inside' \
+  awk -v wanted="$example" '/^```/ { inside = /^```stet/ && ++seen == wanted; next } inside' \
     "$package/README.md" >> example.stet
   sed -n 's|.*Console\.print.*  // ||p' example.stet > expected
   [ -s expected ]
