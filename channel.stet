@@ -128,47 +128,64 @@ pub fn Channel.add(edit self, time: Int, value: F64) -> Reading? fails BadReadin
   }
 
   claim if succeeds and (old self).would_end_segment(Reading { time, value }) { result is not none }
-
-  // The claims above imply these two, which are short enough to remove a track's guards.
-  claim if value.is_finite() and (old self).is_before(time) { succeeds }
-  claim if succeeds { @latest_time() == time }
   claim never allocates
 
   if not value.is_finite() { fail :not_finite }
   if (@held else @anchor) is some(latest) and time <= latest.time { fail :not_later(latest.time) }
+  @add_valid(Reading { time, value })
+}
 
-  reading = Reading { time, value }
+// Takes a reading that has been checked. A track calls this for each value of a valid sample.
+internal fn Channel.add_valid(edit self, reading: Reading) -> Reading? {
+  require @is_before(reading.time)
+  proved require @accepts(reading.time, reading.value)
+
+  claim @follows(old self, reading, result)
+  claim if result is some(point) { (old self).has_to_keep(point, reading) }
+  claim if (old self).would_end_segment(reading) { result is not none }
+  claim @latest_time() == reading.time
+
   spec settings = @settings()
-  anchor = @anchor else {
+  var point: Reading? = none
+  if @anchor is none {
+    // The first reading is always a point.
+    point = reading
     @anchor = reading
-    @readings = proof_only(@readings + [reading])
-    @given_under = proof_only(@given_under + [settings])
-    @points = proof_only(@points + [reading])
-    return reading
+    @points = proof_only([reading])
+  } else if @door_to(reading) is some(door) {
+    // The segment goes on, and skips the reading that was held.
+    @door = door
+    @held = reading
+  } else {
+    point = @flush()
+    @held = reading
   }
 
-  if @held is some(held) and not @is_overdue(time) {
-    door = @door.narrowed(anchor, held, @tolerance)
-    if door.admits(anchor, reading) {
-      prove every skipped in @readings {
-        if anchor.time < skipped.time { line_fits(anchor, reading, skipped, @tolerance) }
-      } by {
-        admitted_line_fits(door, anchor, reading, skipped, @tolerance)
-      }
-
-      @door = door
-      @held = reading
-      @readings = proof_only(@readings + [reading])
-      @given_under = proof_only(@given_under + [settings])
-      return none
-    }
-  }
-
-  point = @flush()
-  @held = reading
   @readings = proof_only(@readings + [reading])
   @given_under = proof_only(@given_under + [settings])
   point
+}
+
+// Decides whether the segment can skip the reading that's held and go on to `next`. If so, it
+// returns the door that's left. It's none if the segment has to end, or nothing is held.
+fn Channel.door_to(self, next: Reading) -> Door? {
+  require @is_before(next.time)
+
+  claim every skipped in @readings {
+    if result is not none and @anchor is some(start) and start.time < skipped.time {
+      line_fits(start, next, skipped, @tolerance)
+    }
+  } by {
+    if result is some(left) and @anchor is some(start) {
+      admitted_line_fits(left, start, next, skipped, @tolerance)
+    }
+  }
+
+  anchor = try @anchor
+  held = try @held
+  if @is_overdue(next.time) { return none }
+  door = @door.narrowed(anchor, held, @tolerance)
+  if door.admits(anchor, next) { door } else { none }
 }
 
 // Returns the latest reading as a point, unless it's one already. The channel carries on from it.
@@ -243,9 +260,7 @@ internal fn Channel.would_end_segment(self, next: Reading) -> Bool {
 
   claim result == (not @is_flushed() and not @can_reach(next))
 
-  anchor = @anchor else return false
-  held = @held else return false
-  @is_overdue(next.time) or not @door.narrowed(anchor, held, @tolerance).admits(anchor, next)
+  @held is not none and @door_to(next) is none
 }
 
 // The claims above are written in terms of these definitions, which are never compiled.

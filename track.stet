@@ -207,7 +207,7 @@ pub fn Track.add(edit self, time: Int, values: [F64]) -> Keyframe? fails BadSamp
       )
     }
 
-    _ = channel.add(time, values[i]) catch _ { panic("the sample was checked") }
+    _ = channel.add_valid(Reading { time, value: values[i] })
   }
 
   @latest_time = time
