@@ -196,7 +196,7 @@ The table ignores signs. Beyond the limit, it's proved only that a line's slope,
 **Refusals**
 - A reading is refused exactly when its name isn't open, it has the wrong number of values for its track, a value isn't finite, or its time isn't after the latest. The reason is the first of those that applies.
 - A change is refused exactly when its name isn't open, it has the wrong number of tolerances for its track, a tolerance is bad, or the interval is. The reason is the first of those that applies, with the first bad group.
-- Opening is refused exactly when the name is taken or a setting is bad, however many are open, and the reason is a true one.
+- Opening is refused exactly when the name is taken or a setting is bad, however many are open, and the reason is the first that applies.
 - A refusal changes nothing.
 
 **Saving**
@@ -213,7 +213,7 @@ The table ignores signs. Beyond the limit, it's proved only that a line's slope,
 - That `interpolate` stays on the line where the values or the times are so far apart that the usual formula overflows. That's checked in exact arithmetic too.
 - That a reading takes constant work, and a sample the same however long its track has run. test/constant_work.sh counts the built program's instructions, and the average for a reading may grow by at most 5% from a thousand readings to three million, or when they're far apart in time. It also checks that a name isn't searched for among 10,000 channels. It checks the same of a named track's samples, up to 200,000 of them. It needs valgrind, and is skipped without it.
 - A group's distance for values beyond 1e25, and a tighter bound on its rounding: the sum of what's tested for each of its values. That's checked in exact arithmetic. So is that a track's segment goes on while its line leaves every value within its part of the tolerance, as a distance and not as a slope.
-- Which reason is given when several of a track's settings are bad, and that a track of one value matches a channel through `flush_overdue` too.
+- That a track of one value matches a channel through `flush_overdue` too.
 - The advice on noise, and that two passes of a channel stay within the sum of their tolerances.
 - The exact text of a point or a keyframe, as JSON and in a string, and that they read back from inside a record of your own.
 - That the examples above release under `must not panic` and print what they say, which test/readme.sh checks. test/no_panics.sh releases such a program that makes every call.

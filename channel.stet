@@ -44,7 +44,7 @@ pub type Channel {
   // For each of the readings, the settings that the channel had when it came.
   internal readonly given_under: ProofOnly<List<Settings>> = proof_only([]),
 } where if held is some(latest) { anchor is some(start) and start.time < latest.time }
-  claim @tolerance.is_finite() and @tolerance >= 0.0
+  claim is_valid_tolerance(@tolerance)
   claim every reading in @readings { reading.value.is_finite() }
   claim @given_under.size == @readings.size
 
@@ -93,7 +93,7 @@ pub type Channel {
 // in the unit of the readings' times.
 pub fn Channel.new(tolerance: F64, max_silence: Int) -> Channel fails BadSetting {
   claim succeeds == are_valid_settings(tolerance, max_silence)
-  claim if fails BadSetting(problem) { problem.is_true_of(tolerance, max_silence) }
+  claim if fails BadSetting(problem) { problem.is_first_fault_of(tolerance, max_silence) }
   claim if succeeds {
     result.has_settings(tolerance, max_silence) and result.readings.size == 0
   }
@@ -112,15 +112,21 @@ internal fn Channel.with_valid_settings(tolerance: F64, max_silence: Int) -> Cha
 }
 
 fn check_settings(tolerance: F64, max_silence: Int) fails BadSetting {
-  if not tolerance.is_finite() or tolerance < 0.0 { fail :tolerance }
+  if is_bad_tolerance(tolerance) { fail :tolerance }
   if max_silence < 0 { fail :max_silence }
+}
+
+// Channels and tracks both refuse a tolerance by this. The claims judge it by `is_valid_tolerance`,
+// which is written separately so that one slip can't change both.
+internal fn is_bad_tolerance(tolerance: F64) -> Bool {
+  not tolerance.is_finite() or tolerance < 0.0
 }
 
 // Takes a reading, and returns a point to keep if there is one. Apart from the very first, that's
 // the reading before this one, so store the point's own time and value.
 pub fn Channel.add(edit self, time: Int, value: F64) -> Reading? fails BadReading {
   claim succeeds == (old self).accepts(time, value)
-  claim if fails BadReading(problem) { problem.is_true_of(old self, time, value) }
+  claim if fails BadReading(problem) { problem.is_first_fault_of(old self, time, value) }
   claim if fails { identical(self, old self) }
   claim if succeeds { @follows(old self, Reading { time, value }, result) }
   claim if succeeds and result is some(point) {
@@ -265,25 +271,24 @@ internal fn Channel.would_end_segment(self, next: Reading) -> Bool {
 
 // The claims above are written in terms of these definitions, which are never compiled.
 
-pub spec fn are_valid_settings(tolerance: F64, max_silence: Int) -> Bool {
-  tolerance.is_finite() and tolerance >= 0.0 and max_silence >= 0
+pub spec fn is_valid_tolerance(tolerance: F64) -> Bool {
+  tolerance.is_finite() and tolerance >= 0.0
 }
 
-// Whether this names a setting that really is bad.
-pub spec fn BadSetting.is_true_of(self, tolerance: F64, max_silence: Int) -> Bool {
+pub spec fn are_valid_settings(tolerance: F64, max_silence: Int) -> Bool {
+  is_valid_tolerance(tolerance) and max_silence >= 0
+}
+
+// Whether this is the first thing that's wrong with the settings.
+pub spec fn BadSetting.is_first_fault_of(self, tolerance: F64, max_silence: Int) -> Bool {
   match self {
-    :tolerance => not (tolerance.is_finite() and tolerance >= 0.0)
-    :max_silence => max_silence < 0
+    :tolerance => not is_valid_tolerance(tolerance)
+    :max_silence => is_valid_tolerance(tolerance) and max_silence < 0
   }
 }
 
-// The same, where a bad tolerance comes before a bad interval.
-pub spec fn BadSetting.is_first_fault_of(self, tolerance: F64, max_silence: Int) -> Bool {
-  @is_true_of(tolerance, max_silence) and (self is :tolerance or are_valid_settings(tolerance, 0))
-}
-
-// Whether this is what's wrong with a reading. One that's both is refused as not finite.
-pub spec fn BadReading.is_true_of(self, channel: Channel, time: Int, value: F64) -> Bool {
+// Whether this is the first thing that's wrong with a reading.
+pub spec fn BadReading.is_first_fault_of(self, channel: Channel, time: Int, value: F64) -> Bool {
   match self {
     :not_finite => not value.is_finite()
     :not_later(latest) => {

@@ -56,7 +56,7 @@ pub fn Thinner.open(edit self, name: Str, tolerance: F64, max_silence: Int)
   } else if are_valid_settings(tolerance, max_silence) {
     succeeds
   } else {
-    fails BadSetting(problem) and problem.is_true_of(tolerance, max_silence)
+    fails BadSetting(problem) and problem.is_first_fault_of(tolerance, max_silence)
   }
 
   claim if fails { identical(self, old self) }
@@ -78,7 +78,7 @@ pub fn Thinner.add(edit self, name: Str, time: Int, value: F64) -> Reading?
   claim succeeds == ((old @channels).get(name) is some(before) and before.accepts(time, value))
   claim (fails BadName.not_open) == not (old @channels).has(name)
   claim never fails BadName.already_open
-  claim if fails BadReading(problem) { problem.is_true_of(old @channels[name], time, value) }
+  claim if fails BadReading(problem) { problem.is_first_fault_of(old @channels[name], time, value) }
   claim if fails { identical(self, old self) }
   claim if succeeds {
     @channels[name].follows(old @channels[name], Reading { time, value }, result)

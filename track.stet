@@ -1,6 +1,6 @@
 // Thins several values together, so that they're all kept at the same times.
 import format
-import ./channel as single { Channel, are_valid_settings }
+import ./channel as single { Channel, are_valid_settings, is_bad_tolerance, is_valid_tolerance }
 import ./door { Reading }
 
 const max_values = 1024
@@ -141,7 +141,7 @@ pub type Track {
 // keyframes. `max_silence` means what it does for a channel.
 pub fn Track.new(groups: [Group], max_silence: Int) -> Track fails BadTrackSetting {
   claim succeeds == are_valid_track_settings(groups, max_silence)
-  claim if fails BadTrackSetting(problem) { problem.is_true_of(groups, max_silence) }
+  claim if fails BadTrackSetting(problem) { problem.is_first_fault_of(groups, max_silence) }
   claim if succeeds {
     result.has_settings(groups, max_silence) and result.samples.size == 0
   }
@@ -149,7 +149,9 @@ pub fn Track.new(groups: [Group], max_silence: Int) -> Track fails BadTrackSetti
   if groups.is_empty() { fail :no_groups }
   if groups.find_where(group => group.size < 1) is some(at) { fail :size(at) }
   if groups.sum(group => i128(group.size)) > max_values { fail :too_many_values }
-  if groups.find_where(group => not is_valid_tolerance(group.tolerance)) is some(at) {
+
+  // This can't be left to the channels, since dividing can round a negative tolerance to zero.
+  if groups.find_where(group => is_bad_tolerance(group.tolerance)) is some(at) {
     fail :tolerance(at)
   }
 
@@ -172,7 +174,7 @@ pub fn Track.new(groups: [Group], max_silence: Int) -> Track fails BadTrackSetti
 // the sample before this one, so store the keyframe's own time and values.
 pub fn Track.add(edit self, time: Int, values: [F64]) -> Keyframe? fails BadSample {
   claim succeeds == (old self).accepts(time, values)
-  claim if fails BadSample(problem) { problem.is_true_of(old self, time, values) }
+  claim if fails BadSample(problem) { problem.is_first_fault_of(old self, time, values) }
   claim if fails { identical(self, old self) }
   claim if succeeds { @follows(old self, Keyframe { time, values }, result) }
   claim if succeeds {
@@ -254,13 +256,16 @@ pub fn Track.flush_overdue(edit self, now: Int) -> Keyframe? {
 pub fn Track.change_settings(edit self, tolerances: [F64], max_silence: Int) -> Keyframe?
     fails BadTrackChange {
   claim succeeds == (old self).can_change_to(tolerances, max_silence)
-  claim if fails BadTrackChange(problem) { problem.is_true_of(old self, tolerances, max_silence) }
+  claim if fails BadTrackChange(problem) {
+    problem.is_first_fault_of(old self, tolerances, max_silence)
+  }
+
   claim if fails { identical(self, old self) }
   claim if succeeds { @is_change_of(old self, tolerances, max_silence, result) }
   claim terminates
 
   if tolerances.size != @groups.size { fail :wrong_count(@groups.size) }
-  if tolerances.find_where(tolerance => not is_valid_tolerance(tolerance)) is some(at) {
+  if tolerances.find_where(tolerance => is_bad_tolerance(tolerance)) is some(at) {
     fail :tolerance(at)
   }
 
@@ -329,13 +334,10 @@ fn Track.would_end_segment(self, time: Int, values: [F64]) -> Bool {
   false
 }
 
-// This can't be left to `Channel.new`, since dividing can round a negative tolerance to zero.
-fn is_valid_tolerance(tolerance: F64) -> Bool { tolerance.is_finite() and tolerance >= 0.0 }
-
 // If each value is off by no more than this, the group's distance is within its tolerance. Testing
 // the distance itself would take memory for every skipped sample.
 fn Group.tolerance_per_value(self) -> F64 {
-  claim if @size >= 1 and are_valid_settings(@tolerance, 0) { are_valid_settings(result, 0) }
+  claim if @size >= 1 and is_valid_tolerance(@tolerance) { is_valid_tolerance(result) }
 
   @tolerance / F64(@size).sqrt()
 }
@@ -388,24 +390,39 @@ spec fn have_same_sizes(groups: [Group], others: [Group]) -> Bool {
 }
 
 pub spec fn are_valid_track_settings(groups: [Group], max_silence: Int) -> Bool {
-  groups.size > 0 and value_count(groups) <= 1024 and every group in groups {
-    group.size >= 1 and are_valid_settings(group.tolerance, max_silence)
+  have_valid_sizes(groups) and have_valid_tolerances(groups) and max_silence >= 0
+}
+
+// Whether this is the first thing that's wrong with a new track's settings.
+pub spec fn BadTrackSetting.is_first_fault_of(self, groups: [Group], max_silence: Int) -> Bool {
+  match self {
+    :no_groups => groups.size == 0
+    :size(at) => 0 <= at < groups.size and groups[at].size < 1 and all_have_values(groups[..at])
+    :too_many_values => all_have_values(groups) and value_count(groups) > 1024
+    :tolerance(at) => {
+      have_valid_sizes(groups)
+        and 0 <= at < groups.size
+        and not is_valid_tolerance(groups[at].tolerance)
+        and have_valid_tolerances(groups[..at])
+    }
+    :max_silence => have_valid_sizes(groups) and have_valid_tolerances(groups) and max_silence < 0
   }
 }
 
-// Whether this names a setting that really is bad.
-pub spec fn BadTrackSetting.is_true_of(self, groups: [Group], max_silence: Int) -> Bool {
-  match self {
-    :no_groups => groups.size == 0
-    :size(at) => groups.get(at) is some(group) and group.size < 1
-    :too_many_values => value_count(groups) > 1024
-    :tolerance(at) => groups.get(at) is some(group) and not are_valid_settings(group.tolerance, 0)
-    :max_silence => max_silence < 0
-  }
+spec fn all_have_values(groups: [Group]) -> Bool {
+  every group in groups { group.size >= 1 }
+}
+
+spec fn have_valid_sizes(groups: [Group]) -> Bool {
+  groups.size > 0 and all_have_values(groups) and value_count(groups) <= 1024
+}
+
+spec fn have_valid_tolerances(groups: [Group]) -> Bool {
+  every group in groups { is_valid_tolerance(group.tolerance) }
 }
 
 // Whether this is the first thing that's wrong with a change.
-pub spec fn BadTrackChange.is_true_of(
+pub spec fn BadTrackChange.is_first_fault_of(
   self,
   track: Track,
   tolerances: [F64],
@@ -416,15 +433,19 @@ pub spec fn BadTrackChange.is_true_of(
     :tolerance(at) => {
       tolerances.size == track.groups.size
         and 0 <= at < tolerances.size
-        and not are_valid_settings(tolerances[at], 0)
-        and every earlier in 0..at { are_valid_settings(tolerances[earlier], 0) }
+        and not is_valid_tolerance(tolerances[at])
+        and every earlier in 0..at { is_valid_tolerance(tolerances[earlier]) }
     }
-    :max_silence => track.can_change_to(tolerances, 0) and max_silence < 0
+    :max_silence => {
+      tolerances.size == track.groups.size
+        and every tolerance in tolerances { is_valid_tolerance(tolerance) }
+        and max_silence < 0
+    }
   }
 }
 
 // Whether this is the first thing that's wrong with a sample.
-pub spec fn BadSample.is_true_of(self, track: Track, time: Int, values: [F64]) -> Bool {
+pub spec fn BadSample.is_first_fault_of(self, track: Track, time: Int, values: [F64]) -> Bool {
   match self {
     :wrong_size(size) => size == track.size() and values.size != size
     :not_finite(at) => {

@@ -33,7 +33,7 @@ pub fn TrackThinner.open(edit self, name: Str, groups: [Group], max_silence: Int
   } else if are_valid_track_settings(groups, max_silence) {
     succeeds
   } else {
-    fails BadTrackSetting(problem) and problem.is_true_of(groups, max_silence)
+    fails BadTrackSetting(problem) and problem.is_first_fault_of(groups, max_silence)
   }
 
   claim if fails { identical(self, old self) }
@@ -55,7 +55,7 @@ pub fn TrackThinner.add(edit self, name: Str, time: Int, values: [F64]) -> Keyfr
   claim succeeds == ((old @tracks).get(name) is some(before) and before.accepts(time, values))
   claim (fails BadTrackName.not_open) == not (old @tracks).has(name)
   claim never fails BadTrackName.already_open
-  claim if fails BadSample(problem) { problem.is_true_of(old @tracks[name], time, values) }
+  claim if fails BadSample(problem) { problem.is_first_fault_of(old @tracks[name], time, values) }
   claim if fails { identical(self, old self) }
   claim if succeeds {
     @tracks[name].follows(old @tracks[name], Keyframe { time, values }, result)
@@ -136,7 +136,7 @@ pub fn TrackThinner.change_settings(
   claim (fails BadTrackName.not_open) == not (old @tracks).has(name)
   claim never fails BadTrackName.already_open
   claim if fails BadTrackChange(problem) {
-    problem.is_true_of(old @tracks[name], tolerances, max_silence)
+    problem.is_first_fault_of(old @tracks[name], tolerances, max_silence)
   }
 
   claim if fails { identical(self, old self) }
