@@ -352,9 +352,13 @@ pub spec fn Channel.has_to_keep(self, point: Reading, next: Reading) -> Bool {
 
 // Whether this is the channel `before`, after a call that was given `reading` and returned `point`.
 pub spec fn Channel.follows(self, before: Channel, reading: Reading?, point: Reading?) -> Bool {
+  @was_given(before, reading) and identical(@points, appended(before.points, point))
+}
+
+// The same, whatever it returned.
+internal spec fn Channel.was_given(self, before: Channel, reading: Reading?) -> Bool {
   @has_settings(before.tolerance, before.max_silence)
     and identical(@readings, appended(before.readings, reading))
-    and identical(@points, appended(before.points, point))
     and identical(
       @given_under,
       if reading is none { before.given_under } else { before.given_under + [before.settings()] },

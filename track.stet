@@ -185,11 +185,11 @@ pub fn Track.add(edit self, time: Int, values: [F64]) -> Keyframe? fails BadSamp
 
   if values.size != @channels.size { fail :wrong_size(@channels.size) }
   if values.find_where(value => not value.is_finite()) is some(at) { fail :not_finite(at) }
-  latest = @latest_time
-  if latest is some(previous) and time <= previous { fail :not_later(previous) }
+  if @latest_time is some(latest) and time <= latest { fail :not_later(latest) }
 
   spec settings = @settings()
-  keyframe = if latest is none {
+  keyframe = if @latest_time is none {
+    // The first sample is always a keyframe.
     some(Keyframe { time, values })
   } else if @would_end_segment(time, values) {
     @flush()
@@ -197,16 +197,15 @@ pub fn Track.add(edit self, time: Int, values: [F64]) -> Keyframe? fails BadSamp
     none
   }
 
-  // No channel ends a segment here, since any that would have has just been flushed.
+  // The channels keep nothing but that keyframe, since any that would end its segment here has just
+  // been flushed.
+  spec keyframes = with_latest(old @keyframes, keyframe)
   spec before = @channels
   for i, edit channel in @channels {
     invariant every j in i..before.size { identical(@channels[j], before[j]) }
     invariant every j in 0..i {
-      @channels[j].follows(
-        before[j],
-        Reading { time, value: values[j] },
-        if latest is none { some(Reading { time, value: values[j] }) } else { none },
-      )
+      @channels[j].was_given(before[j], Reading { time, value: values[j] })
+        and is_column(@channels[j].points, keyframes, j)
     }
 
     _ = channel.add_valid(Reading { time, value: values[i] })
@@ -215,7 +214,7 @@ pub fn Track.add(edit self, time: Int, values: [F64]) -> Keyframe? fails BadSamp
   @latest_time = time
   @samples = proof_only(@samples + [Keyframe { time, values }])
   @given_under = proof_only(@given_under + [settings])
-  @keyframes = proof_only(if latest is none { @samples } else { @keyframes })
+  @keyframes = proof_only(keyframes)
   keyframe
 }
 
