@@ -86,6 +86,10 @@ pub type Track {
   pub readonly max_silence: Int,
   // One for each value. When any of them has to end its segment, they all do.
   channels: List<Channel>,
+  // The next two repeat what the groups and the channels know, so that the `where` below can rule
+  // out every bad index and time. A caller under `must not panic` has to prove our guards again,
+  // and can't count on the claims for that. test/no_panics.sh checks that it can.
+  //
   // For each group, the index just past its last value.
   group_ends: List<Size>,
   // The time of the latest sample, which is every channel's too.
@@ -157,13 +161,16 @@ pub fn Track.new(groups: [Group], max_silence: Int) -> Track fails BadTrackSetti
 
   if max_silence < 0 { fail :max_silence }
 
+  // Making blank channels for `share_out` to set would write each one twice, which is slower for a
+  // large group. Both loops take a value's part from `tolerance_per_value`, and have to meet
+  // `is_shared_out`.
   var channels = List<Channel>(), group_ends = List<Size>()
   for at, group in groups {
     invariant channels.size == value_count(groups[..at])
     invariant every done in 0..at { is_shared_out(channels, groups, done) }
 
-    channel = Channel.with_valid_settings(group.tolerance_per_value(), max_silence)
-    channels.grow_by(group.size, channel)
+    tolerance = group.tolerance_per_value()
+    channels.grow_by(group.size, Channel.with_valid_settings(tolerance, max_silence))
     group_ends.push(channels.size)
   }
 
@@ -278,7 +285,9 @@ pub fn Track.change_settings(edit self, tolerances: [F64], max_silence: Int) -> 
   keyframe
 }
 
-// Gives each value's channel its part of its group's tolerance, and the silent interval.
+// Gives each value's channel its part of its group's tolerance, and the silent interval. It edits
+// the channels in place, since they have to keep their latest points. `Track.new` has none to keep,
+// and says why it has its own loop.
 fn share_out(edit channels: [Channel], groups: [Group], ends: [Size], max_silence: Int) {
   require ends.size == groups.size, every end in ends { end <= channels.size }
   proved require are_ends_of(ends, groups)
