@@ -4,16 +4,16 @@
 part proofs/distance
 
 import json
-import ./channel as single { appended, are_valid_settings, is_in_order }
+import ./channel { appended, are_valid_settings, is_in_order }
+import ./channel_thinner { point_named }
 import ./door {
   clear_line_is_admitted, is_in_proved_range, line_at, line_clearly_fits, line_fits, slope_between,
   slope_fits, slope_is_in_range,
 }
 import ./thinner {
   Channel, Group, Keyframe, Reading, Thinner, Track, TrackThinner, interpolate, interpolate_track,
-  point_named,
 }
-import ./track as joint { are_in_order, first_value, is_column, with_latest }
+import ./track { are_in_order, first_value, is_column, with_latest }
 import ./track_thinner { keyframe_named }
 
 // The ways for a user to get a channel's last point, or a track's last keyframe.

@@ -2,7 +2,7 @@
 
 part keyframe, track_failures
 
-import ./channel as single { Channel, are_valid_settings, is_bad_tolerance, is_valid_tolerance }
+import ./channel { Channel, are_valid_settings, is_bad_tolerance, is_valid_tolerance }
 import ./door { Reading }
 
 const max_values = 1024

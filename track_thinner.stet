@@ -1,6 +1,6 @@
 // Keeps tracks by name. They're apart from a Thinner's channels, whose `flush_all` and
 // `flush_overdue` have no way to return a keyframe.
-import ./track as joint {
+import ./track {
   BadSample, BadTrackChange, BadTrackSetting, Group, Keyframe, Track, are_valid_track_settings,
 }
 

@@ -1,3 +1,5 @@
+import ./track { Group }
+import ./track_thinner { TrackThinner }
 import ./tests/helpers { by_name, keyframe, no_limit }
 
 test "each channel has its own settings and its own time" {
