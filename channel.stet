@@ -1,5 +1,6 @@
 // Thins one stream of readings.
 import ./door { Door, Reading, admitted_line_fits, is_span, line_fits, slope_between, slope_fits }
+import ./history { appended, is_in_order }
 
 // Why a channel's settings were refused.
 pub type BadSetting = tolerance | max_silence
@@ -297,12 +298,6 @@ pub spec fn BadReading.is_first_fault_of(self, channel: Channel, time: Int, valu
   }
 }
 
-pub spec fn is_in_order(readings: [Reading]) -> Bool {
-  every later in 0..readings.size {
-    every earlier in 0..later { readings[earlier].time < readings[later].time }
-  }
-}
-
 // Whether the readings between `start` and `end` may be dropped. That's said both by distance,
 // which stops at 1e30, and by slope, which holds for floats of any size.
 spec fn Channel.is_sound(self, start: Reading, end: Reading) -> Bool {
@@ -370,10 +365,6 @@ pub spec fn Channel.has_history_after(self, before: Channel, point: Reading?) ->
   identical(@readings, before.readings)
     and identical(@given_under, before.given_under)
     and identical(@points, appended(before.points, point))
-}
-
-pub spec fn appended(history: [Reading], latest: Reading?) -> [Reading] {
-  if latest is some(reading) { history + [reading] } else { history }
 }
 
 pub spec fn Channel.is_flushed(self) -> Bool { identical(@points.last(), @readings.last()) }

@@ -3,9 +3,14 @@
 part proofs/door
 
 import json { Json }
+import ./history { Timed }
 
 // One measurement. Its time is in any unit that you like, such as milliseconds or frames.
 pub data Reading is Json { time: Int, value: F64 }
+
+pub Reading is Timed {
+  spec fn time(self) -> Int { @time }
+}
 
 // The slopes of the lines from a segment's start that fit every reading that it has skipped.
 pub type Door { lowest: F64, highest: F64 }

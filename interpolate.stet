@@ -2,9 +2,8 @@
 // in thinner.
 part of thinner
 
-import ./channel { is_in_order }
 import ./door { is_span, line_at }
-import ./track { are_in_order }
+import ./history { is_in_order }
 
 // Returns the value at `time` on the straight lines through one channel's points, which have to be
 // in order of time. It's none before the first point and after the last.
@@ -44,13 +43,13 @@ pub fn interpolate_track(keyframes: [Keyframe], time: Int) -> List<F64>? {
     result is none
   }
 
-  claim if are_in_order(keyframes) {
+  claim if is_in_order(keyframes) {
     every keyframe in keyframes {
       if keyframe.time == time { identical(result, some(keyframe.values)) }
     }
   }
 
-  claim if are_in_order(keyframes) {
+  claim if is_in_order(keyframes) {
     every at in 1..keyframes.size {
       if keyframes[at - 1].time < time < keyframes[at].time {
         is_read_between(result, keyframes[at - 1], keyframes[at], time)

@@ -2,6 +2,7 @@
 part of track
 
 import format
+import ./history { Timed }
 
 // A sample that was kept: its time, and all of its track's values in the order of the groups.
 pub data Keyframe { time: Int, values: List<F64> }
@@ -13,6 +14,10 @@ pub Keyframe is format.Coded
 // Other packages can't print a record that holds a list unless it says how.
 Keyframe is Shown {
   fn text(self) -> Text { "Keyframe \{ time: {@time}, values: {@values} }" }
+}
+
+pub Keyframe is Timed {
+  spec fn time(self) -> Int { @time }
 }
 
 // One of its values, as that value's own channel sees it.

@@ -4,16 +4,17 @@
 part proofs/distance
 
 import json
-import ./channel { appended, are_valid_settings, is_in_order }
+import ./channel { are_valid_settings }
 import ./channel_thinner { point_named }
 import ./door {
   clear_line_is_admitted, is_in_proved_range, line_at, line_clearly_fits, line_fits, slope_between,
   slope_fits, slope_is_in_range,
 }
+import ./history { appended, is_in_order }
 import ./thinner {
   Channel, Group, Keyframe, Reading, Thinner, Track, TrackThinner, interpolate, interpolate_track,
 }
-import ./track { are_in_order, first_value, is_column, with_latest }
+import ./track { first_value, is_column }
 import ./track_thinner { keyframe_named }
 
 // The ways for a user to get a channel's last point, or a track's last keyframe.
@@ -309,7 +310,7 @@ spec fn squared_misses(found: [F64], recorded: [F64], from: Int, to: Int) -> F64
 // A track's keyframes, with any sample that it holds back, reproduce each sample that it ever
 // accepted. `at` picks the sample.
 pub proof fn keyframes_reproduce_samples(track: Track, keyframes: [Keyframe], at: Int) {
-  require identical(keyframes, with_latest(track.keyframes, track.held_back()))
+  require identical(keyframes, appended(track.keyframes, track.held_back()))
   require 0 <= at < track.samples.size
 
   spec sample = track.samples[at]
@@ -317,7 +318,7 @@ pub proof fn keyframes_reproduce_samples(track: Track, keyframes: [Keyframe], at
 
   claim is_sample_reproduced(keyframes, sample, groups)
 
-  prove are_in_order(keyframes)
+  prove is_in_order(keyframes)
   next = keyframes.find_where(keyframe => keyframe.time >= sample.time) else return
   if keyframes[next].time == sample.time { return }
 

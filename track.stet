@@ -4,6 +4,7 @@ part keyframe, track_failures
 
 import ./channel { Channel, are_valid_settings, is_bad_tolerance, is_valid_tolerance }
 import ./door { Reading }
+import ./history { appended, is_in_order }
 
 const max_values = 1024
 
@@ -49,7 +50,7 @@ pub type Track {
   claim every keyframe in @keyframes {
     any sample in @samples { identical(keyframe, sample) }
   }
-  claim are_in_order(@keyframes) and are_in_order(@samples)
+  claim is_in_order(@keyframes) and is_in_order(@samples)
   claim identical(@keyframes.first(), @samples.first())
 
   // Each value of a sample was given to its channel under its part of that sample's settings.
@@ -140,7 +141,7 @@ pub fn Track.add(edit self, time: Int, values: [F64]) -> Keyframe? fails BadSamp
 
   // The channels keep nothing but that keyframe, since any that would end its segment here has just
   // been flushed.
-  spec keyframes = with_latest(old @keyframes, keyframe)
+  spec keyframes = appended(old @keyframes, keyframe)
   spec before = @channels
   for i, edit channel in @channels {
     invariant every j in i..before.size { identical(@channels[j], before[j]) }
@@ -347,12 +348,6 @@ spec fn have_valid_tolerances(groups: [Group]) -> Bool {
   every group in groups { is_valid_tolerance(group.tolerance) }
 }
 
-pub spec fn are_in_order(samples: [Keyframe]) -> Bool {
-  every later in 0..samples.size {
-    every earlier in 0..later { samples[earlier].time < samples[later].time }
-  }
-}
-
 // Whether `readings` are the value at index `i` of each of the samples.
 pub spec fn is_column(readings: [Reading], samples: [Keyframe], i: Int) -> Bool {
   readings.size == samples.size and every at in 0..samples.size {
@@ -414,16 +409,12 @@ pub spec fn Track.has_to_keep(self, next: Keyframe) -> Keyframe? {
 pub spec fn Track.follows(self, before: Track, sample: Keyframe?, keyframe: Keyframe?) -> Bool {
   @has_settings(before.groups, before.max_silence)
     and @size() == before.size()
-    and identical(@samples, with_latest(before.samples, sample))
-    and identical(@keyframes, with_latest(before.keyframes, keyframe))
+    and identical(@samples, appended(before.samples, sample))
+    and identical(@keyframes, appended(before.keyframes, keyframe))
     and identical(
       @given_under,
       if sample is none { before.given_under } else { before.given_under + [before.settings()] },
     )
-}
-
-pub spec fn with_latest(history: [Keyframe], latest: Keyframe?) -> [Keyframe] {
-  if latest is some(sample) { history + [sample] } else { history }
 }
 
 pub spec fn Track.is_flushed(self) -> Bool { @keyframes.last()?.time == @samples.last()?.time }
@@ -469,7 +460,7 @@ pub spec fn Track.is_change_of(
       and identical(keyframe, before.held_back())
       and identical(@samples, before.samples)
       and identical(@given_under, before.given_under)
-      and identical(@keyframes, with_latest(before.keyframes, keyframe))
+      and identical(@keyframes, appended(before.keyframes, keyframe))
       and @is_flushed()
   }
 }

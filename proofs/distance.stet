@@ -104,9 +104,9 @@ spec fn tolerance_of(track: Track, at: Int, i: Int) -> F64 {
 
 // The value at index `i` of a dropped sample is read back as its own channel promises.
 proof fn value_is_reproduced(track: Track, keyframes: [Keyframe], at: Int, next: Int, i: Int) {
-  require identical(keyframes, with_latest(track.keyframes, track.held_back()))
+  require identical(keyframes, appended(track.keyframes, track.held_back()))
   require 0 <= at < track.samples.size, 1 <= next < keyframes.size, 0 <= i < track.size()
-  require are_in_order(keyframes)
+  require is_in_order(keyframes)
   require keyframes[next - 1].time < track.samples[at].time < keyframes[next].time
 
   spec sample = track.samples[at]
