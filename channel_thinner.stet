@@ -1,6 +1,9 @@
-// Keeps channels by name.
+// Keeps channels by name. track_thinner.stet does the same for tracks, so a change here probably
+// belongs there too. They're two types because their calls take different arguments and fail in
+// different ways.
 import ./channel { BadReading, BadSetting, Channel, are_valid_settings }
 import ./door { Reading }
+import ./names { could_list, have_same_names, listed_under, only_changed }
 
 // Why a channel's name was refused.
 pub type BadName = not_open | already_open
@@ -39,7 +42,7 @@ pub fn Thinner.open(edit self, name: Str, tolerance: F64, max_silence: Int)
     identical(@channels.get(name), some(Channel.new(tolerance, max_silence)))
   }
 
-  claim @only_changed(name, old self)
+  claim only_changed(@channels, name, old @channels)
 
   // Replacing a channel would lose the reading that it holds.
   if @channels.has(name) { fail BadName.already_open }
@@ -63,7 +66,7 @@ pub fn Thinner.add(edit self, name: Str, time: Int, value: F64) -> Reading?
     (old @channels[name]).has_to_keep(point, Reading { time, value })
   }
 
-  claim @only_changed(name, old self)
+  claim only_changed(@channels, name, old @channels)
   claim never allocates
   claim terminates
 
@@ -76,7 +79,7 @@ pub fn Thinner.flush(edit self, name: Str) -> Reading? fails BadName {
   claim succeeds == (old @channels).has(name)
   claim if fails { identical(self, old self) }
   claim if succeeds { @channels[name].is_flush_of(old @channels[name], result) }
-  claim @only_changed(name, old self)
+  claim only_changed(@channels, name, old @channels)
 
   edit channel = @channels.get(name) else fail :not_open
   channel.flush()
@@ -84,17 +87,19 @@ pub fn Thinner.flush(edit self, name: Str) -> Reading? fails BadName {
 
 // Flushes every channel, and returns each point with its channel's name.
 pub fn Thinner.flush_all(edit self) -> List<(Text, Reading)> {
-  claim @has_same_names(old self) and (old self).could_return(result)
+  claim have_same_names(@channels, old @channels) and could_list(old @channels, result)
   claim every name, channel in @channels {
-    channel.is_flush_of(old @channels[name], point_named(result, name))
+    channel.is_flush_of(old @channels[name], listed_under(result, name))
   }
 
+  // `flush_overdue` and a TrackThinner repeat this loop, each with its own invariant. One loop that
+  // takes a closure is slower for tracks, and leaves `TrackThinner.flush_all` unproved.
   var points = List<(Text, Reading)>()
   for name, edit channel in @channels {
     invariant every (listed, _) in points { not _rest.has(listed) }
     invariant every done, after in @channels {
       if not _rest.has(done) {
-        after.is_flush_of(old @channels[done], point_named(points, done))
+        after.is_flush_of(old @channels[done], listed_under(points, done))
       }
     }
 
@@ -107,9 +112,9 @@ pub fn Thinner.flush_all(edit self) -> List<(Text, Reading)> {
 // Flushes each channel whose latest point is more than its silent interval before `now`. Call this
 // from time to time if a sensor can go quiet, so that its last reading isn't held forever.
 pub fn Thinner.flush_overdue(edit self, now: Int) -> List<(Text, Reading)> {
-  claim @has_same_names(old self) and (old self).could_return(result)
+  claim have_same_names(@channels, old @channels) and could_list(old @channels, result)
   claim every name, channel in @channels {
-    channel.is_overdue_flush_of(old @channels[name], now, point_named(result, name))
+    channel.is_overdue_flush_of(old @channels[name], now, listed_under(result, name))
   }
 
   var points = List<(Text, Reading)>()
@@ -117,7 +122,7 @@ pub fn Thinner.flush_overdue(edit self, now: Int) -> List<(Text, Reading)> {
     invariant every (listed, _) in points { not _rest.has(listed) }
     invariant every done, after in @channels {
       if not _rest.has(done) {
-        after.is_overdue_flush_of(old @channels[done], now, point_named(points, done))
+        after.is_overdue_flush_of(old @channels[done], now, listed_under(points, done))
       }
     }
 
@@ -140,7 +145,7 @@ pub fn Thinner.change_settings(edit self, name: Str, tolerance: F64, max_silence
     @channels[name].is_change_of(old @channels[name], tolerance, max_silence, result)
   }
 
-  claim @only_changed(name, old self)
+  claim only_changed(@channels, name, old @channels)
 
   edit channel = @channels.get(name) else fail BadName.not_open
   channel.change_settings(tolerance, max_silence)
@@ -151,7 +156,7 @@ pub fn Thinner.close(edit self, name: Str) -> Reading? fails BadName {
   claim succeeds == (old @channels).has(name)
   claim if fails { identical(self, old self) }
   claim if succeeds { identical(result, (old @channels[name]).held_back()) }
-  claim not @channels.has(name) and @only_changed(name, old self)
+  claim not @channels.has(name) and only_changed(@channels, name, old @channels)
 
   var channel = @channels.swap_remove(name) else fail :not_open
   channel.flush()
@@ -164,28 +169,4 @@ pub spec fn Thinner.channel(self, name: Str) -> Channel {
   require @is_open(name)
 
   @channels[name]
-}
-
-// Whether every channel but the one called `name` is just as it was in `before`.
-spec fn Thinner.only_changed(self, name: Str, before: Thinner) -> Bool {
-  every other: Text {
-    other == name or identical(@channels.get(other), before.channels.get(other))
-  }
-}
-
-spec fn Thinner.has_same_names(self, before: Thinner) -> Bool {
-  every name: Text { @channels.has(name) == before.channels.has(name) }
-}
-
-// Whether each of the points names an open channel, and no two name the same one.
-spec fn Thinner.could_return(self, points: [(Text, Reading)]) -> Bool {
-  every later in 0..points.size {
-    @channels.has(points[later].0)
-      and every earlier in 0..later { points[earlier].0 != points[later].0 }
-  }
-}
-
-// The point that's listed for the channel called `name`, if any is.
-pub spec fn point_named(points: [(Text, Reading)], name: Str) -> Reading? {
-  points[try points.find_where(pair => pair.0 == name)].1
 }

@@ -5,17 +5,16 @@ part proofs/distance
 
 import json
 import ./channel { are_valid_settings }
-import ./channel_thinner { point_named }
 import ./door {
   clear_line_is_admitted, is_in_proved_range, line_at, line_clearly_fits, line_fits, slope_between,
   slope_fits, slope_is_in_range,
 }
 import ./history { appended, is_in_order }
+import ./names { listed_under }
 import ./thinner {
   Channel, Group, Keyframe, Reading, Thinner, Track, TrackThinner, interpolate, interpolate_track,
 }
 import ./track { first_value, is_column }
-import ./track_thinner { keyframe_named }
 
 // The ways for a user to get a channel's last point, or a track's last keyframe.
 pub type Ending = flush | flush_all | flush_overdue(Int) | close
@@ -40,8 +39,8 @@ pub fn ending_reproduces_readings(
 
   last = match ending {
     :flush => sensors.flush(name)
-    :flush_all => find_point(sensors.flush_all(), name)
-    :flush_overdue(now) => find_point(sensors.flush_overdue(now), name)
+    :flush_all => find_listed(sensors.flush_all(), name)
+    :flush_overdue(now) => find_listed(sensors.flush_overdue(now), name)
     :close => sensors.close(name)
   }
 
@@ -53,10 +52,10 @@ pub fn ending_reproduces_readings(
   }
 }
 
-fn find_point(points: [(Text, Reading)], name: Str) -> Reading? {
-  claim identical(result, point_named(points, name))
+fn find_listed<Kept: Copy + Owned>(listed: [(Text, Kept)], name: Str) -> Kept? {
+  claim identical(result, listed_under(listed, name))
 
-  points[try points.find_where(pair => pair.0 == name)].1
+  listed[try listed.find_where(pair => pair.0 == name)].1
 }
 
 // Whether `interpolate` gives a reading back: exactly if it's a point, and otherwise within the
@@ -233,8 +232,8 @@ pub fn ending_reproduces_samples(
 
   last = match ending {
     :flush => objects.flush(name)
-    :flush_all => find_keyframe(objects.flush_all(), name)
-    :flush_overdue(now) => find_keyframe(objects.flush_overdue(now), name)
+    :flush_all => find_listed(objects.flush_all(), name)
+    :flush_overdue(now) => find_listed(objects.flush_overdue(now), name)
     :close => objects.close(name)
   }
 
@@ -244,12 +243,6 @@ pub fn ending_reproduces_samples(
   } by {
     keyframes_reproduce_samples(track, stored, at)
   }
-}
-
-fn find_keyframe(keyframes: [(Text, Keyframe)], name: Str) -> Keyframe? {
-  claim identical(result, keyframe_named(keyframes, name))
-
-  keyframes[try keyframes.find_where(pair => pair.0 == name)].1
 }
 
 spec fn is_sample_reproduced(keyframes: [Keyframe], sample: Keyframe, groups: [Group]) -> Bool {

@@ -1,5 +1,6 @@
-// Keeps tracks by name. They're apart from a Thinner's channels, whose `flush_all` and
-// `flush_overdue` have no way to return a keyframe.
+// Keeps tracks by name, call for call as channel_thinner.stet keeps channels. They're apart from a
+// Thinner's channels, whose `flush_all` and `flush_overdue` have no way to return a keyframe.
+import ./names { could_list, have_same_names, listed_under, only_changed }
 import ./track {
   BadSample, BadTrackChange, BadTrackSetting, Group, Keyframe, Track, are_valid_track_settings,
 }
@@ -41,7 +42,7 @@ pub fn TrackThinner.open(edit self, name: Str, groups: [Group], max_silence: Int
     @tracks[name].has_settings(groups, max_silence) and @tracks[name].samples.size == 0
   }
 
-  claim @only_changed(name, old self)
+  claim only_changed(@tracks, name, old @tracks)
 
   // Replacing a track would lose the sample that it holds.
   if @tracks.has(name) { fail BadTrackName.already_open }
@@ -62,7 +63,7 @@ pub fn TrackThinner.add(edit self, name: Str, time: Int, values: [F64]) -> Keyfr
       and identical(result, (old @tracks[name]).has_to_keep(Keyframe { time, values }))
   }
 
-  claim @only_changed(name, old self)
+  claim only_changed(@tracks, name, old @tracks)
 
   edit track = @tracks.get(name) else fail BadTrackName.not_open
   track.add(time, values)
@@ -73,7 +74,7 @@ pub fn TrackThinner.flush(edit self, name: Str) -> Keyframe? fails BadTrackName 
   claim succeeds == (old @tracks).has(name)
   claim if fails { identical(self, old self) }
   claim if succeeds { @tracks[name].is_flush_of(old @tracks[name], result) }
-  claim @only_changed(name, old self)
+  claim only_changed(@tracks, name, old @tracks)
 
   edit track = @tracks.get(name) else fail :not_open
   track.flush()
@@ -81,17 +82,18 @@ pub fn TrackThinner.flush(edit self, name: Str) -> Keyframe? fails BadTrackName 
 
 // Flushes every track, and returns each keyframe with its track's name.
 pub fn TrackThinner.flush_all(edit self) -> List<(Text, Keyframe)> {
-  claim @has_same_names(old self) and (old self).could_return(result)
+  claim have_same_names(@tracks, old @tracks) and could_list(old @tracks, result)
   claim every name, track in @tracks {
-    track.is_flush_of(old @tracks[name], keyframe_named(result, name))
+    track.is_flush_of(old @tracks[name], listed_under(result, name))
   }
 
+  // `Thinner.flush_all` says why this loop isn't shared.
   var keyframes = List<(Text, Keyframe)>()
   for name, edit track in @tracks {
     invariant every (listed, _) in keyframes { not _rest.has(listed) }
     invariant every done, after in @tracks {
       if not _rest.has(done) {
-        after.is_flush_of(old @tracks[done], keyframe_named(keyframes, done))
+        after.is_flush_of(old @tracks[done], listed_under(keyframes, done))
       }
     }
 
@@ -103,9 +105,9 @@ pub fn TrackThinner.flush_all(edit self) -> List<(Text, Keyframe)> {
 
 // Flushes each track whose latest keyframe is more than its silent interval before `now`.
 pub fn TrackThinner.flush_overdue(edit self, now: Int) -> List<(Text, Keyframe)> {
-  claim @has_same_names(old self) and (old self).could_return(result)
+  claim have_same_names(@tracks, old @tracks) and could_list(old @tracks, result)
   claim every name, track in @tracks {
-    track.is_overdue_flush_of(old @tracks[name], now, keyframe_named(result, name))
+    track.is_overdue_flush_of(old @tracks[name], now, listed_under(result, name))
   }
 
   var keyframes = List<(Text, Keyframe)>()
@@ -113,7 +115,7 @@ pub fn TrackThinner.flush_overdue(edit self, now: Int) -> List<(Text, Keyframe)>
     invariant every (listed, _) in keyframes { not _rest.has(listed) }
     invariant every done, after in @tracks {
       if not _rest.has(done) {
-        after.is_overdue_flush_of(old @tracks[done], now, keyframe_named(keyframes, done))
+        after.is_overdue_flush_of(old @tracks[done], now, listed_under(keyframes, done))
       }
     }
 
@@ -144,7 +146,7 @@ pub fn TrackThinner.change_settings(
     @tracks[name].is_change_of(old @tracks[name], tolerances, max_silence, result)
   }
 
-  claim @only_changed(name, old self)
+  claim only_changed(@tracks, name, old @tracks)
 
   edit track = @tracks.get(name) else fail BadTrackName.not_open
   track.change_settings(tolerances, max_silence)
@@ -155,7 +157,7 @@ pub fn TrackThinner.close(edit self, name: Str) -> Keyframe? fails BadTrackName 
   claim succeeds == (old @tracks).has(name)
   claim if fails { identical(self, old self) }
   claim if succeeds { identical(result, (old @tracks[name]).held_back()) }
-  claim not @tracks.has(name) and @only_changed(name, old self)
+  claim not @tracks.has(name) and only_changed(@tracks, name, old @tracks)
 
   var track = @tracks.swap_remove(name) else fail :not_open
   track.flush()
@@ -168,28 +170,4 @@ pub spec fn TrackThinner.track(self, name: Str) -> Track {
   require @is_open(name)
 
   @tracks[name]
-}
-
-// Whether every track but the one called `name` is just as it was in `before`.
-spec fn TrackThinner.only_changed(self, name: Str, before: TrackThinner) -> Bool {
-  every other: Text {
-    other == name or identical(@tracks.get(other), before.tracks.get(other))
-  }
-}
-
-spec fn TrackThinner.has_same_names(self, before: TrackThinner) -> Bool {
-  every name: Text { @tracks.has(name) == before.tracks.has(name) }
-}
-
-// Whether each of the keyframes names an open track, and no two name the same one.
-spec fn TrackThinner.could_return(self, keyframes: [(Text, Keyframe)]) -> Bool {
-  every later in 0..keyframes.size {
-    @tracks.has(keyframes[later].0)
-      and every earlier in 0..later { keyframes[earlier].0 != keyframes[later].0 }
-  }
-}
-
-// The keyframe that's listed for the track called `name`, if any is.
-pub spec fn keyframe_named(keyframes: [(Text, Keyframe)], name: Str) -> Keyframe? {
-  keyframes[try keyframes.find_where(pair => pair.0 == name)].1
 }
