@@ -58,12 +58,24 @@ pub spec fn is_in_proved_range(start: Reading, dropped: Reading, tolerance: F64)
   start.value.abs() <= 1e30 and dropped.value.abs() <= 1e30 and 0.0 <= tolerance <= 1e30
 }
 
+// How much rounding may add to a channel's tolerance, for a dropped value and that of the point
+// before it. README.md gives users this bound.
+pub spec fn channel_rounding(start: F64, dropped: F64, tolerance: F64) -> F64 {
+  1e-14 * (start.abs() + dropped.abs() + tolerance) + 1e-29
+}
+
+// Whether `found` is within the tolerance of `dropped`, up to rounding. `start` is the point before
+// it.
+pub spec fn is_close_enough(found: F64, start: Reading, dropped: Reading, tolerance: F64) -> Bool {
+  if not is_in_proved_range(start, dropped, tolerance) { return true }
+  rounding = channel_rounding(start.value, dropped.value, tolerance)
+  (found - dropped.value).abs() <= tolerance + rounding
+}
+
 // Whether the line from `start` to `end` is within the tolerance of `dropped`, up to rounding.
 pub spec fn line_fits(start: Reading, end: Reading, dropped: Reading, tolerance: F64) -> Bool {
   if not is_span(start.time, end.time) or not is_span(start.time, dropped.time) { return false }
-  if not is_in_proved_range(start, dropped, tolerance) { return true }
-  rounding = 1e-14 * (start.value.abs() + dropped.value.abs() + tolerance) + 1e-29
-  (line_at(start, end, dropped.time) - dropped.value).abs() <= tolerance + rounding
+  is_close_enough(line_at(start, end, dropped.time), start, dropped, tolerance)
 }
 
 // Whether that line is inside the tolerance of `skipped` by more than rounding could account for.
@@ -75,7 +87,7 @@ pub spec fn line_clearly_fits(
 ) -> Bool {
   if not is_span(start.time, end.time) or not is_span(start.time, skipped.time) { return false }
   if not is_in_proved_range(start, skipped, tolerance) { return false }
-  rounding = 1e-14 * (start.value.abs() + skipped.value.abs() + tolerance) + 1e-29
+  rounding = channel_rounding(start.value, skipped.value, tolerance)
   (line_at(start, end, skipped.time) - skipped.value).abs() < tolerance - rounding
 }
 

@@ -6,8 +6,8 @@ part proofs/distance
 import json
 import ./channel { are_valid_settings }
 import ./door {
-  clear_line_is_admitted, is_in_proved_range, line_at, line_clearly_fits, line_fits, slope_between,
-  slope_fits, slope_is_in_range,
+  channel_rounding, clear_line_is_admitted, is_close_enough, is_in_proved_range, line_at,
+  line_clearly_fits, line_fits, slope_between, slope_fits, slope_is_in_range,
 }
 import ./history { appended, is_in_order }
 import ./names { listed_under }
@@ -65,9 +65,7 @@ spec fn is_reproduced(points: [Reading], reading: Reading, tolerance: F64) -> Bo
   next = points.find_where(point => point.time >= reading.time) else return false
   if points[next].time == reading.time { return identical(value, reading.value) }
   start = points.get(next - 1) else return false
-  if not is_in_proved_range(start, reading, tolerance) { return true }
-  rounding = 1e-14 * (start.value.abs() + reading.value.abs() + tolerance) + 1e-29
-  (value - reading.value).abs() <= tolerance + rounding
+  is_close_enough(value, start, reading, tolerance)
 }
 
 // A channel's points, with any reading that it holds back, reproduce each reading that it ever
@@ -271,10 +269,14 @@ spec fn is_group_reproduced(
     and every scale: F64 {
       if is_scale_of(scale, start, sample, from, to) and group.tolerance <= 1e25 {
         distance(found, sample.values, from, to)
-          <= group.tolerance + (2e-11 * (group.tolerance + scale) + 1e-26)
+          <= group.tolerance + group_rounding(group.tolerance, scale)
       }
     }
 }
+
+// How much rounding may add to a group's tolerance, for values up to `scale`. README.md gives users
+// this bound.
+spec fn group_rounding(tolerance: F64, scale: F64) -> F64 { 2e-11 * (tolerance + scale) + 1e-26 }
 
 // The prover follows rounding only while the squares are far from overflowing.
 spec fn is_scale_of(scale: F64, start: Keyframe, sample: Keyframe, from: Int, to: Int) -> Bool {
@@ -318,7 +320,7 @@ pub proof fn keyframes_reproduce_samples(track: Track, keyframes: [Keyframe], at
   start = keyframes[next - 1]
   found = interpolate_track(keyframes, sample.time) else return
   prove every i in 0..track.size() {
-    is_value_reproduced(found[i], start.reading(i), sample.reading(i), tolerance_of(track, at, i))
+    is_close_enough(found[i], start.reading(i), sample.reading(i), tolerance_of(track, at, i))
   } by {
     value_is_reproduced(track, keyframes, at, next, i)
   }

@@ -25,8 +25,7 @@ proof fn limits_bound_distance(
     (found[i] - recorded[i]).abs() <= value_limit(tolerance, size, scale)
   }
 
-  claim distance(found, recorded, from, from + size)
-    <= tolerance + (2e-11 * (tolerance + scale) + 1e-26)
+  claim distance(found, recorded, from, from + size) <= tolerance + group_rounding(tolerance, scale)
 
   // The distance is at most the limit times the square root of the size, which undoes the division.
   limit = value_limit(tolerance, size, scale)
@@ -84,15 +83,7 @@ proof fn channel_keeps_limit(start: F64, value: F64, tolerance: F64, size: Int, 
   spec part = tolerance / F64(size).sqrt()
 
   claim 0.0 <= part <= 1e30
-  claim part + (1e-14 * (start.abs() + value.abs() + part) + 1e-29)
-    <= value_limit(tolerance, size, scale)
-}
-
-// What a channel promises of a reading that it dropped, where `start` is the point before it.
-spec fn is_value_reproduced(found: F64, start: Reading, dropped: Reading, tolerance: F64) -> Bool {
-  if not is_in_proved_range(start, dropped, tolerance) { return true }
-  rounding = 1e-14 * (start.value.abs() + dropped.value.abs() + tolerance) + 1e-29
-  (found - dropped.value).abs() <= tolerance + rounding
+  claim part + channel_rounding(start, value, part) <= value_limit(tolerance, size, scale)
 }
 
 // The tolerance that the value at index `i` had when the sample at index `at` was given.
@@ -115,7 +106,7 @@ proof fn value_is_reproduced(track: Track, keyframes: [Keyframe], at: Int, next:
   spec tolerance = tolerance_of(track, at, i)
 
   claim interpolate_track(keyframes, sample.time) is some(found)
-    and is_value_reproduced(found[i], start.reading(i), sample.reading(i), tolerance)
+    and is_close_enough(found[i], start.reading(i), sample.reading(i), tolerance)
 
   end = keyframes[next]
   prove identical(channel.readings[at], sample.reading(i))
@@ -131,7 +122,7 @@ proof fn group_is_reproduced(track: Track, found: [F64], start: Keyframe, at: In
   require 0 <= at < track.samples.size, 0 <= which < track.given_under[at].groups.size
   require found.size == start.values.size == track.size()
   require every i in 0..track.size() {
-    is_value_reproduced(
+    is_close_enough(
       found[i],
       start.reading(i),
       track.samples[at].reading(i),
@@ -148,7 +139,7 @@ proof fn group_is_reproduced(track: Track, found: [F64], start: Keyframe, at: In
   claim every scale: F64 {
     if is_scale_of(scale, start, sample, from, to) and group.tolerance <= 1e25 {
       distance(found, sample.values, from, to)
-        <= group.tolerance + (2e-11 * (group.tolerance + scale) + 1e-26)
+        <= group.tolerance + group_rounding(group.tolerance, scale)
     }
   } by {
     prove every i in from..to {

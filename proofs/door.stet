@@ -67,7 +67,7 @@ proof fn edges_only_just_fit(from: F64, target: F64, tolerance: F64, run: F64) {
 
   spec low = (target - from - tolerance) / run
   spec high = (target - from + tolerance) / run
-  spec least = tolerance - (1e-14 * (from.abs() + target.abs() + tolerance) + 1e-29)
+  spec least = tolerance - channel_rounding(from, target, tolerance)
 
   claim from + low * run - target <= -least
   claim from + high * run - target >= least
@@ -84,7 +84,7 @@ proof fn edges_fit(from: F64, target: F64, tolerance: F64, run: F64) {
 
   spec low = (target - from - tolerance) / run
   spec high = (target - from + tolerance) / run
-  spec allowed = tolerance + (1e-14 * (from.abs() + target.abs() + tolerance) + 1e-29)
+  spec allowed = tolerance + channel_rounding(from, target, tolerance)
 
   claim (from + low * run - target).abs() <= allowed
   claim (from + high * run - target).abs() <= allowed
