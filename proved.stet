@@ -1,7 +1,13 @@
-// The package's main promises: its points and keyframes reproduce what it was given, and none is
-// wasted. This file is only here for its proofs.
+// The promises that span several calls, with the main one first. This file is only here for its
+// proofs, and their lemmas are in proofs/.
+//
+// 1. What's kept reproduces what was given.
+// 2. No point is wasted.
+// 3. A change of settings keeps a stream's time, and repeating one costs nothing.
+// 4. A track of one value acts as a channel does.
+// 5. What's saved as JSON reads back exactly.
 
-part proofs/distance
+part proofs/distance, proofs/reading_back, proofs/twins
 
 import json
 import ./channel { are_valid_settings }
@@ -15,6 +21,8 @@ import ./thinner {
   Channel, Group, Keyframe, Reading, Thinner, Track, TrackThinner, interpolate, interpolate_track,
 }
 import ./track { first_value, is_column }
+
+// 1. What's kept reproduces what was given.
 
 // The ways for a user to get a channel's last point, or a track's last keyframe.
 pub type Ending = flush | flush_all | flush_overdue(Int) | close
@@ -52,6 +60,39 @@ pub fn ending_reproduces_readings(
   }
 }
 
+// Take a user who has stored the keyframes that a track has returned so far. However they end it,
+// they then have keyframes that reproduce each group of each sample that it ever accepted, within
+// the tolerance that the group had at the time.
+pub fn ending_reproduces_samples(
+  edit objects: TrackThinner,
+  name: Str,
+  ending: Ending,
+  edit stored: List<Keyframe>,
+) {
+  proved require objects.is_open(name) and identical(stored, objects.track(name).keyframes)
+  proved require if ending is :flush_overdue(now) { objects.track(name).is_overdue_at(now) }
+
+  spec track = (old objects).track(name)
+
+  claim succeeds and every at, sample in track.samples {
+    is_sample_reproduced(stored, sample, track.given_under[at].groups)
+  }
+
+  last = match ending {
+    :flush => objects.flush(name)
+    :flush_all => find_listed(objects.flush_all(), name)
+    :flush_overdue(now) => find_listed(objects.flush_overdue(now), name)
+    :close => objects.close(name)
+  }
+
+  if last is some(keyframe) { stored.push(keyframe) }
+  prove every at, sample in track.samples {
+    is_sample_reproduced(stored, sample, track.given_under[at].groups)
+  } by {
+    keyframes_reproduce_samples(track, stored, at)
+  }
+}
+
 fn find_listed<Kept: Copy + Owned>(listed: [(Text, Kept)], name: Str) -> Kept? {
   claim identical(result, listed_under(listed, name))
 
@@ -68,38 +109,70 @@ spec fn is_reproduced(points: [Reading], reading: Reading, tolerance: F64) -> Bo
   is_close_enough(value, start, reading, tolerance)
 }
 
-// A channel's points, with any reading that it holds back, reproduce each reading that it ever
-// accepted. `at` picks the reading.
-pub proof fn points_reproduce_readings(channel: Channel, points: [Reading], at: Int) {
-  require identical(points, appended(channel.points, channel.held_back()))
-  require 0 <= at < channel.readings.size
-
-  spec reading = channel.readings[at]
-  spec tolerance = channel.given_under[at].tolerance
-
-  claim is_reproduced(points, reading, tolerance)
-
-  next = points.find_where(point => point.time >= reading.time) else return
-  if points[next].time == reading.time {
-    // No two readings share a time. Without this step, the proof takes a long search.
-    prove identical(points[next], reading)
-    return
-  }
-
-  start = points[next - 1]
-  if not is_in_proved_range(start, reading, tolerance) { return }
-  prove line_fits(start, points[next], reading, tolerance)
-  prove line_at(start, points[next], reading.time).is_finite()
-
-  // So `interpolate` works the value out by the usual formula.
-  prove is_in_order(points)
-  prove interpolate(points, reading.time) is some(value)
-    and value == line_at(start, points[next], reading.time)
+spec fn is_sample_reproduced(keyframes: [Keyframe], sample: Keyframe, groups: [Group]) -> Bool {
+  every group in 0..groups.size { is_group_reproduced(keyframes, sample, groups, group) }
 }
+
+// Whether `interpolate_track` gives back the sample's group at index `at`: exactly if the sample is
+// a keyframe, and otherwise within the group's tolerance by distance, up to rounding. That's
+// relative to any `scale` that covers the group's values in the sample and the keyframe before it.
+spec fn is_group_reproduced(
+  keyframes: [Keyframe],
+  sample: Keyframe,
+  groups: [Group],
+  at: Int,
+) -> Bool {
+  found = interpolate_track(keyframes, sample.time) else return false
+  next = keyframes.find_where(keyframe => keyframe.time >= sample.time) else return false
+  if keyframes[next].time == sample.time { return identical(found, sample.values) }
+  start = keyframes.get(next - 1) else return false
+  group = groups.get(at) else return false
+  from = first_value(groups, at)
+  to = from + group.size
+  0 <= from <= to
+    and to <= found.size
+    and found.size == sample.values.size == start.values.size
+    and every scale: F64 {
+      if is_scale_of(scale, start, sample, from, to) and group.tolerance <= 1e25 {
+        distance(found, sample.values, from, to)
+          <= group.tolerance + group_rounding(group.tolerance, scale)
+      }
+    }
+}
+
+// How much rounding may add to a group's tolerance, for values up to `scale`. README.md gives users
+// this bound.
+spec fn group_rounding(tolerance: F64, scale: F64) -> F64 { 2e-11 * (tolerance + scale) + 1e-26 }
+
+// The prover follows rounding only while the squares are far from overflowing.
+spec fn is_scale_of(scale: F64, start: Keyframe, sample: Keyframe, from: Int, to: Int) -> Bool {
+  require 0 <= from, to <= start.values.size, to <= sample.values.size
+
+  0.0 <= scale <= 1e25 and every i in from..to {
+    start.values[i].abs() <= scale and sample.values[i].abs() <= scale
+  }
+}
+
+// The distance between the values in `from..to` of each list.
+spec fn distance(found: [F64], recorded: [F64], from: Int, to: Int) -> F64 {
+  require 0 <= from <= to, to <= found.size, to <= recorded.size
+
+  squared_misses(found, recorded, from, to).sqrt()
+}
+
+spec fn squared_misses(found: [F64], recorded: [F64], from: Int, to: Int) -> F64 {
+  require 0 <= from <= to, to <= found.size, to <= recorded.size
+
+  if from == to { return 0.0 }
+  miss = found[to - 1] - recorded[to - 1]
+  squared_misses(found, recorded, from, to - 1) + miss * miss
+}
+
+// 2. No point is wasted.
 
 // A reading costs the user no point if the silent interval allows, and the line to it from the
 // latest point is clearly within the tolerance of every reading in between.
-pub fn close_reading_makes_no_point(
+pub fn fitting_reading_makes_no_point(
   edit channel: Channel,
   start: Reading,
   next: Reading,
@@ -143,6 +216,8 @@ pub fn overdue_flush_makes_no_extra_point(
   _ = watched.add(next.time, next.value)
   _ = left_alone.add(next.time, next.value)
 }
+
+// 3. A change of settings keeps a stream's time, and repeating one costs nothing.
 
 // A change, whether or not it's refused, never lets in a reading that would put the points out of
 // order, and never keeps out one that wouldn't.
@@ -210,125 +285,7 @@ pub fn repeated_change_makes_no_keyframe(
   track.change_settings(tolerances, max_silence)
 }
 
-// Take a user who has stored the keyframes that a track has returned so far. However they end it,
-// they then have keyframes that reproduce each group of each sample that it ever accepted, within
-// the tolerance that the group had at the time.
-pub fn ending_reproduces_samples(
-  edit objects: TrackThinner,
-  name: Str,
-  ending: Ending,
-  edit stored: List<Keyframe>,
-) {
-  proved require objects.is_open(name) and identical(stored, objects.track(name).keyframes)
-  proved require if ending is :flush_overdue(now) { objects.track(name).is_overdue_at(now) }
-
-  spec track = (old objects).track(name)
-
-  claim succeeds and every at, sample in track.samples {
-    is_sample_reproduced(stored, sample, track.given_under[at].groups)
-  }
-
-  last = match ending {
-    :flush => objects.flush(name)
-    :flush_all => find_listed(objects.flush_all(), name)
-    :flush_overdue(now) => find_listed(objects.flush_overdue(now), name)
-    :close => objects.close(name)
-  }
-
-  if last is some(keyframe) { stored.push(keyframe) }
-  prove every at, sample in track.samples {
-    is_sample_reproduced(stored, sample, track.given_under[at].groups)
-  } by {
-    keyframes_reproduce_samples(track, stored, at)
-  }
-}
-
-spec fn is_sample_reproduced(keyframes: [Keyframe], sample: Keyframe, groups: [Group]) -> Bool {
-  every group in 0..groups.size { is_group_reproduced(keyframes, sample, groups, group) }
-}
-
-// Whether `interpolate_track` gives back the sample's group at index `at`: exactly if the sample is
-// a keyframe, and otherwise within the group's tolerance by distance, up to rounding. That's
-// relative to any `scale` that covers the group's values in the sample and the keyframe before it.
-spec fn is_group_reproduced(
-  keyframes: [Keyframe],
-  sample: Keyframe,
-  groups: [Group],
-  at: Int,
-) -> Bool {
-  found = interpolate_track(keyframes, sample.time) else return false
-  next = keyframes.find_where(keyframe => keyframe.time >= sample.time) else return false
-  if keyframes[next].time == sample.time { return identical(found, sample.values) }
-  start = keyframes.get(next - 1) else return false
-  group = groups.get(at) else return false
-  from = first_value(groups, at)
-  to = from + group.size
-  0 <= from <= to
-    and to <= found.size
-    and found.size == sample.values.size == start.values.size
-    and every scale: F64 {
-      if is_scale_of(scale, start, sample, from, to) and group.tolerance <= 1e25 {
-        distance(found, sample.values, from, to)
-          <= group.tolerance + group_rounding(group.tolerance, scale)
-      }
-    }
-}
-
-// How much rounding may add to a group's tolerance, for values up to `scale`. README.md gives users
-// this bound.
-spec fn group_rounding(tolerance: F64, scale: F64) -> F64 { 2e-11 * (tolerance + scale) + 1e-26 }
-
-// The prover follows rounding only while the squares are far from overflowing.
-spec fn is_scale_of(scale: F64, start: Keyframe, sample: Keyframe, from: Int, to: Int) -> Bool {
-  require 0 <= from, to <= start.values.size, to <= sample.values.size
-
-  0.0 <= scale <= 1e25 and every i in from..to {
-    start.values[i].abs() <= scale and sample.values[i].abs() <= scale
-  }
-}
-
-// The distance between the values in `from..to` of each list.
-spec fn distance(found: [F64], recorded: [F64], from: Int, to: Int) -> F64 {
-  require 0 <= from <= to, to <= found.size, to <= recorded.size
-
-  squared_misses(found, recorded, from, to).sqrt()
-}
-
-spec fn squared_misses(found: [F64], recorded: [F64], from: Int, to: Int) -> F64 {
-  require 0 <= from <= to, to <= found.size, to <= recorded.size
-
-  if from == to { return 0.0 }
-  miss = found[to - 1] - recorded[to - 1]
-  squared_misses(found, recorded, from, to - 1) + miss * miss
-}
-
-// A track's keyframes, with any sample that it holds back, reproduce each sample that it ever
-// accepted. `at` picks the sample.
-pub proof fn keyframes_reproduce_samples(track: Track, keyframes: [Keyframe], at: Int) {
-  require identical(keyframes, appended(track.keyframes, track.held_back()))
-  require 0 <= at < track.samples.size
-
-  spec sample = track.samples[at]
-  spec groups = track.given_under[at].groups
-
-  claim is_sample_reproduced(keyframes, sample, groups)
-
-  prove is_in_order(keyframes)
-  next = keyframes.find_where(keyframe => keyframe.time >= sample.time) else return
-  if keyframes[next].time == sample.time { return }
-
-  start = keyframes[next - 1]
-  found = interpolate_track(keyframes, sample.time) else return
-  prove every i in 0..track.size() {
-    is_close_enough(found[i], start.reading(i), sample.reading(i), tolerance_of(track, at, i))
-  } by {
-    value_is_reproduced(track, keyframes, at, next, i)
-  }
-
-  prove every group in 0..groups.size { is_group_reproduced(keyframes, sample, groups, group) } by {
-    group_is_reproduced(track, found, start, at, group)
-  }
-}
+// 4. A track of one value acts as a channel does.
 
 // A track of one value keeps what a channel with its settings keeps. If the two have been given and
 // have returned the same so far, that's still so after another reading, and after a flush.
@@ -376,26 +333,7 @@ spec fn is_twin(track: Track, channel: Channel) -> Bool {
     and is_column(channel.points, track.keyframes, 0)
 }
 
-proof fn twins_reach_alike(track: Track, channel: Channel, next: Reading) {
-  require is_twin(track, channel)
-
-  claim track.size() == 1
-  claim track.can_reach(next.time, [next.value]) == channel.can_reach(next)
-
-  own = track.channel(0)
-  prove identical(own.tolerance, channel.tolerance / F64(1).sqrt())
-  dividing_by_one(channel.tolerance)
-  prove identical(own.readings, channel.readings)
-  prove identical(own.points, channel.points)
-}
-
-proof fn dividing_by_one(tolerance: F64) {
-  require tolerance.is_finite(), tolerance >= 0.0
-
-  claim identical(tolerance / F64(1).sqrt(), tolerance)
-
-  prove identical(tolerance / 1.0, tolerance)
-}
+// 5. What's saved as JSON reads back exactly.
 
 // Points read back from JSON exactly as they were, alone or in a list.
 pub proof fn saved_points_read_back(point: Reading, points: List<Reading>) {
