@@ -23,4 +23,3 @@ What these rules say of channels, readings and points goes for tracks, samples a
 - A segment can't go past a reading whose value differs from its start's by more than the largest float, and can end there only if it has skipped nothing. That's the one exception to rule 7, apart from rounding.
 - A tolerance of -0.0 is the same setting as one of 0.0, so changing one to the other does nothing.
 - `flush_all` and `flush_overdue` list channels in no promised order.
-- If several things are wrong when a track is opened, the reason is the first of: a name that's taken, no groups, a size below 1, more than 1,024 values, a bad tolerance, and a bad silent interval. Among groups with the same fault, it names the first.

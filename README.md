@@ -1,5 +1,5 @@
 # thinner
-Thins streams of timestamped readings by the swinging-door method. You pass in readings one at a time, and it returns the ones worth keeping, called *points*. Straight lines between the points reproduce every dropped reading within your tolerance. Each channel takes constant memory, and each reading constant work. To thin several values together, such as a position's x, y and z, use a [track](#tracks).
+This package thins streams of timestamped readings by the swinging-door method, so that a logger can stretch its storage or a game can shrink its recorded motion. You pass in readings one at a time, and it returns the ones worth keeping, called *points*. Straight lines between the points reproduce every dropped reading within your tolerance. Each channel takes constant memory, and each reading constant work. To thin several values together, such as a position's x, y and z, use a [track](#tracks).
 
 Add it to a program with `stet add DIR local/thinner`, where DIR is this folder.
 
@@ -34,7 +34,7 @@ A time is an Int in any unit that you like, such as seconds, frames or `Clock.no
 | `change_settings(name, tolerance, max_silence)` | [Changes a channel's settings](#changing-settings), and returns the reading that it held back, if the change flushes one. |
 | `close(name)` | Flushes a channel and forgets it. |
 
-`add` fails with `BadReading` if the value isn't finite or the time isn't after the channel's latest, and you can carry on with the next reading. `open` and `change_settings` fail with `BadSetting` if a setting is negative or isn't finite. A name that isn't open, or that's opened twice, is a `BadName`.
+A call fails with the first fault that applies. A name that isn't open, or that's opened twice, is a `BadName`. Then `add` fails with `BadReading` if the value isn't finite or the time isn't after the channel's latest, and you can carry on with the next reading. `open` and `change_settings` fail with `BadSetting` if the tolerance or else the interval is negative or isn't finite.
 
 You pass both the readings' times and the present time, so give `flush_overdue` a `now` by the readings' own clock. If readings arrive late, subtract their delay, or it makes extra points: with a delay beyond `max_silence`, it can keep every reading.
 
@@ -90,18 +90,18 @@ fn main() {
 
 A Track has `add(time, values)`, `flush()` and `flush_overdue(now)`, which act as a channel's do. To name your tracks, use `TrackThinner.new()`. It has a Thinner's seven calls, with `open(name, groups, max_silence)`, `add(name, time, values)` and `change_settings(name, tolerances, max_silence)`, and returns keyframes in place of points. Its names are apart from any Thinner's.
 
-| Failure | Its cases |
+| Failure | Its cases, in the order that they're checked |
 |-|-|
+| `BadTrackName` | `not_open` or `already_open`, before any other failure. |
 | `BadTrackSetting` | `no_groups`, `size(group)` for a size below 1, `too_many_values` for more than 1,024 in all, and `tolerance(group)` or `max_silence` for one that a channel would refuse. |
-| `BadSample` | The first that applies of `wrong_size(expected)`, `not_finite(value)` and `not_later(latest)`. Nothing changes, so you can carry on with the next sample. |
-| `BadTrackChange` | The first that applies of `wrong_count(expected)` for more or fewer tolerances than groups, `tolerance(group)` and `max_silence`. |
-| `BadTrackName` | `not_open` or `already_open`. |
+| `BadSample` | `wrong_size(expected)`, `not_finite(value)` and `not_later(latest)`. You can carry on with the next sample. |
+| `BadTrackChange` | `wrong_count(expected)` for more or fewer tolerances than groups, `tolerance(group)` and `max_silence`. |
 
 There `group` and `value` are indexes, from 0, of the first that's wrong.
 
 `interpolate_track(keyframes, time)` reads all the values back, each as `interpolate` would. It gives none before the first keyframe, after the last, and between two with different numbers of values. The keyframes have to be in order of time, which it doesn't check.
 
-A track holds each value to its group's tolerance divided by the square root of the group's size, and ends a segment when any value needs it to. That keeps the distance within the tolerance without remembering the skipped samples, though it can keep a sample that the distance alone wouldn't. So it's that part of the tolerance that should be [a little more than the noise's whole swing](#choosing-a-tolerance).
+A track holds each value to its group's tolerance divided by the square root of the group's size, and ends a segment when any value needs it to. That keeps the distance within the tolerance without remembering the skipped samples, though it can keep a sample that the distance alone wouldn't.
 
 ## Changing settings
 `change_settings` gives a stream new settings, from its next reading or sample on. You can call it at any moment, even before the first. The stream carries on, and remembers its latest time.
@@ -127,18 +127,10 @@ fn main() {
 }
 ```
 
-| On a | The call | It fails with |
-|-|-|-|
-| Channel | `change_settings(tolerance, max_silence)` | `BadSetting` |
-| Thinner | `change_settings(name, tolerance, max_silence)` | `BadName` or `BadSetting` |
-| Track | `change_settings(tolerances, max_silence)` | `BadTrackChange` |
-| TrackThinner | `change_settings(name, tolerances, max_silence)` | `BadTrackName` or `BadTrackChange` |
-
-A track takes one tolerance for each group, in order, as in `ship.track.change_settings([0.01, 2.0], 600)`. The groups' sizes stay as they are.
+On a lone Channel or Track, the call takes no name. A track takes one tolerance for each group, in order, as in `ship.track.change_settings([0.01, 2.0], 600)`, and the groups' sizes stay as they are. A channel refuses bad settings with `BadSetting`, and a track with `BadTrackChange`.
 
 - **A change flushes the stream,** and returns the point or keyframe that was held back, or none. So everything that you gave before it reads back within the old tolerance. That's the only point that the change itself makes, but the total can grow by more. As after any flush, the next segment starts there, so later points can fall elsewhere. On noisy data that usually costs a point or none, but on an exactly repeating pattern it has doubled the number kept.
 - **The settings that a stream already has do nothing,** and return none, so you can make the call on every frame. They're compared exactly, so a tolerance that's worked out from a distance should move in steps. One that differs on every frame keeps every sample.
-- **A refused change changes nothing.** The reason is the first that applies of the name, the number of tolerances, a tolerance and the interval.
 
 ## Saving points
 A point, a keyframe and a list of either can be written as JSON, alone or inside a record of your own, and read back exactly. They can go in a string too.
@@ -162,58 +154,53 @@ fn main() {
 **An open channel or track can't be saved,** named or not. So flush before a restart and store what that returns, or the latest reading is lost, along with the line that stands for those since the last point. After the restart, a new channel or track accepts any time, so see to it yourself that later times follow the stored ones.
 
 ## What's proved
-These hold for any sequence of calls, on channels and tracks, named or not. What they say of channels, readings and points goes for tracks, samples and keyframes too, unless they say otherwise.
+These promises hold for any sequence of calls. What they say of channels, readings and points goes for tracks, samples and keyframes too, named or not, unless they say otherwise. [The fine print](#the-fine-print) has their exact bounds and exceptions.
 
-They speak of one channel, from its opening to its closing. A name that's opened again is a new channel, whose times can overlap the old one's. A reading's tolerance and `max_silence` are those that were in force when it was given.
+1. **Everything reads back.** If you store every point that any call returns, then after a flush `interpolate` gives every accepted reading back within its tolerance, plus rounding. `interpolate_track` does the same for each group, by distance.
+2. **Points are real readings,** exactly as given, and come once each and in order. After a flush they include the first reading and the last.
+3. **Silence is limited.** Two points in a row are more than `max_silence` apart only if no reading came between them.
+4. **No segment ends early.** After the first reading, `add` returns a point only if the silent interval has run out, or the line to the new reading doesn't fit one that it would skip.
+5. **A flush loses nothing.** It returns the reading that was held back, if there is one. `flush_all` and `flush_overdue` list each once, under its name, and list nothing else. `flush_overdue` leaves a channel alone unless it's overdue.
+6. **A change of settings loses nothing.** It flushes and applies the new settings, or does nothing if they're the same. It never alters which times are accepted, or a group's size.
+7. **A refusal changes nothing.** Opening, adding and changing are refused exactly when one of the faults above applies, and give the first that does.
+8. **Channels are independent.** What you do to one leaves the others as they were, and any number can be open.
+9. **A track of one value keeps what a channel does,** given the same settings, readings, changes and calls of `flush`.
+10. **Saving is exact.** Any point that the package returns reads back from JSON as it was, alone or in a list.
+11. **No call panics.** A program that begins with `must not panic` can make any call, with no claims or proofs of its own.
+12. **A channel's memory never grows.** For a track, it's proved only that it always holds exactly one channel for each value.
 
-**Reading back**
-- If you store every point that any call returns, then after a flush `interpolate` gives every accepted reading back within its tolerance, plus rounding. `interpolate_track` does the same for each group, by distance. A flush here is `flush`, `flush_all`, `close`, or a `flush_overdue` that finds the channel overdue.
-- Given points in order, `interpolate` gives each point's own value at its time, and none before the first or after the last. Between two points it gives the value on the straight line, as worked out in floats, unless that overflows. `interpolate_track` does that for each value, and gives none between keyframes with different numbers of values.
+## What's only tested
+- A reading or a sample takes the same work however long its stream has run, and finding a name stays quick among 10,000.
+- Values beyond the limits below still read back within the tolerance, up to the largest float, and rounding is smaller than what's proved.
+- Promise 4 holds by distance as well as by slope, for tracks too and for values of any size. The exceptions are a line that comes within rounding of missing, and values that are too far apart to subtract.
+- `interpolate` stays on the line where values or times are so far apart that the usual formula overflows.
+- A track of one value matches a channel through `flush_overdue` too.
+- The advice on noise works, and two passes of a channel stay within the sum of their tolerances.
+- Points and keyframes have the text shown above, and read back from inside a record of your own.
+- The examples above print what they say. They release under `must not panic`, and so does a program that makes every call.
 
-Reading back within the tolerance is proved only where the reading, the point before it and the tolerance are no larger than the limit below. Other values in the stream can be of any size.
+`stet prove` checks the proofs, and `stet test --scripts` runs the tests.
+
+## The fine print
+**What the promises cover.** They speak of one channel, from its opening to its closing. A name that's opened again is a new channel, whose times can overlap the old one's. A reading's settings are those that were in force when it was given. A flush is `flush`, `flush_all`, `close`, or a `flush_overdue` that finds the channel overdue.
+
+**Rounding.** Promise 1 is proved only where the reading, the point before it and the tolerance are no larger than this limit, ignoring signs. Other values in the stream can be of any size.
 
 | For a | The limit | Rounding adds at most |
 |-|-|-|
 | channel | 1e30 | 1e-14 × (the reading + the point before it + the tolerance) + 1e-29 |
 | track's group | 1e25 | 2e-11 × (its largest value in the sample or the keyframe before it + the tolerance) + 1e-26 |
 
-The table ignores signs. Beyond the limit, it's proved only that a line's slope, as worked out in floats, fits each reading that it skips.
+Beyond the limit, it's proved only that a line's slope, as worked out in floats, fits each reading that it skips. Tests in exact arithmetic hold a channel of any values to about 2e-15 and 2e-300 in place of 1e-14 and 1e-29, and a group to the sum of that for its values.
 
-**Which readings are kept**
-- Points are real readings, exactly as given, and come once each and in order. After a flush they include the first reading and the last.
-- Two points in a row are more than `max_silence` apart only if no reading came between them.
-- No segment ends early. After the first reading, `add` returns a point only if the silent interval has run out, or the line to the new reading doesn't fit one that it would skip. A track's line has to fit each value within its group's tolerance divided by the square root of the group's size.
-- Whether a line fits is judged by its slope, in floats, and a slope that overflows never fits. For a channel whose values and tolerance are up to 1e30, a line fits whenever it passes each skipped reading inside the tolerance by more than rounding.
-- A track of one value keeps what a channel with the same settings does, given the same readings, changes of settings and calls of `flush`.
+**Reading back.** Given points in order, `interpolate` is proved to give each point's own value at its time, and none before the first or after the last. Between two points it gives the value on the straight line, as worked out in floats, unless that overflows. `interpolate_track` does that for each value.
 
-**Flushing and changing settings**
-- Every flush returns the reading that the channel held back, if there is one. `flush_all` and `flush_overdue` list each once, under its name, and list nothing else.
-- `flush_overdue` leaves a channel alone unless it's overdue. For a channel, it makes no extra point if `now` is no later than the next reading. That last part isn't proved for a track.
-- `change_settings` flushes the channel, returns the reading that it held back and applies the new settings. A track's groups keep their sizes. Nothing bounds how many more points [come later](#changing-settings) because of that flush.
-- The settings that a channel already has change nothing, and return none.
-- No change of settings alters which times a channel accepts.
+**When a line fits.** In promise 4, a line is judged by its slope, in floats, and a slope that overflows never fits. A track's line has to fit each value within that value's part of the tolerance. For a channel whose values and tolerance are up to 1e30, it's also proved that a line fits whenever it passes each skipped reading inside the tolerance by more than rounding.
 
-**Refusals**
-- A reading is refused exactly when its name isn't open, it has the wrong number of values for its track, a value isn't finite, or its time isn't after the latest. The reason is the first of those that applies.
-- A change is refused exactly when its name isn't open, it has the wrong number of tolerances for its track, a tolerance is bad, or the interval is. The reason is the first of those that applies, with the first bad group.
-- Opening is refused exactly when the name is taken or a setting is bad, however many are open, and the reason is the first that applies.
-- A refusal changes nothing.
+**Extra points.** `flush_overdue` makes no extra point if `now` is no later than the next reading, which is proved for a channel but not for a track. Nothing bounds how many more points [follow a change of settings](#changing-settings).
 
-**Saving**
-- Any point or keyframe that the package returns reads back from JSON exactly as it was, alone or in a list. That's with Stet's `json`. Other readers, such as JavaScript's, may round a time of over 15 digits.
+**JSON.** Promise 10 is about Stet's `json`. Other readers, such as JavaScript's, may round a time of over 15 digits.
 
-**Safety and memory**
-- Opening, adding to, changing, flushing or closing one channel leaves the others as they were.
-- No call panics. A program that begins with `must not panic` can make any of the calls, with no claims or proofs of its own.
-- A channel's memory never grows, since adding to, flushing or changing a Channel allocates nothing, and nor does a Thinner's `add`. A track's calls do allocate, and it's proved only that a track always holds exactly one such channel for each value.
-- Adding to a channel or to a Track always ends, and so does changing a Track's settings. How long a call takes isn't proved.
+**Memory.** Adding to, flushing or changing a Channel allocates nothing, and nor does a Thinner's `add`. A track's calls do allocate.
 
-## What's only tested
-- The tolerance for values beyond 1e30, up to the largest float, and a tighter bound on rounding: about 2e-15 in place of 1e-14, and 2e-300 in place of 1e-29. These are checked in exact arithmetic, both on the lines between the points and on what `interpolate` gives back. So is that a segment ends only where its line would miss a reading, or come within rounding of that, or where values are too far apart to subtract.
-- That `interpolate` stays on the line where the values or the times are so far apart that the usual formula overflows. That's checked in exact arithmetic too.
-- That a reading takes constant work, and a sample the same however long its track has run. test/constant_work.sh counts the built program's instructions, and the average for a reading may grow by at most 5% from a thousand readings to three million, or when they're far apart in time. It also checks that a name isn't searched for among 10,000 channels. It checks the same of a named track's samples, up to 200,000 of them. It needs valgrind, and is skipped without it.
-- A group's distance for values beyond 1e25, and a tighter bound on its rounding: the sum of what's tested for each of its values. That's checked in exact arithmetic. So is that a track's segment goes on while its line leaves every value within its part of the tolerance, as a distance and not as a slope.
-- That a track of one value matches a channel through `flush_overdue` too.
-- The advice on noise, and that two passes of a channel stay within the sum of their tolerances.
-- The exact text of a point or a keyframe, as JSON and in a string, and that they read back from inside a record of your own.
-- That the examples above release under `must not panic` and print what they say, which test/readme.sh checks. test/no_panics.sh releases such a program that makes every call.
+**Time.** Adding to a channel or a Track is proved to end, and so is changing a Track's settings, but how long a call takes isn't proved. The test of constant work allows 5% more instructions for each reading over three million readings or 200,000 samples. It needs valgrind, and is skipped without it.
